@@ -1,0 +1,20 @@
+# Notes
+
+## Open questions
+**What should removing more references than an object has do?** SPEC.md gives two answers. Take a
+count of 3, and remove 5. Five single decrements leave 0, since only the last two are refused. But a
+release that would go below zero has to be refused with the header unchanged, which leaves 3.
+
+The package refuses the whole call, and leaves 3. Such a call is a bug in the runtime, and going to
+zero would drop references that others may still hold. So rule 3 holds where no decrement is refused.
+
+## Rules that must always hold
+1. Counting references never changes an object's tag.
+2. Adding n references at once leaves the same header as adding them one at a time.
+3. Removing n at once leaves the same header as removing them one at a time, and is refused exactly
+   when one of those would be.
+4. A count that reaches the top of its field is saturated. From then on its header never changes,
+   and the object is never reported as ready to free.
+5. A count never goes below zero. A release that would take it there is refused, and changes nothing.
+6. A release says to free an object exactly when it removed the last reference.
+7. Retaining and releasing never touch the heap.
