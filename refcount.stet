@@ -21,6 +21,22 @@ pub type Count = u64 where it <= max_count
 
 pub type Header { pub readonly word: u64 }
   claim if @count() == max_count { @is_saturated() }
+  claim every pub method { @tag() == (old self).tag() }
+  claim every pub method {
+    if (old self).is_saturated() { @word == old @word }
+  }
+
+// What a release tells its caller to do with the object.
+pub type Verdict = keep | free
+
+// A release asked to remove more references than the object has.
+pub data Underflow { count: Count, requested: u64 }
+
+Underflow is Shown {
+  fn text(self) -> Text {
+    "can't release {@requested} from a reference count of {@count}"
+  }
+}
 
 // Returns the header of a new object, which has one reference.
 pub fn Header.new(tag: u32) -> Header {
@@ -56,3 +72,47 @@ pub fn Header.count(self) -> Count {
 
   @word & max_count
 }
+
+// Adds one reference.
+pub fn Header.retain(edit self) {
+  spec before = old self
+
+  claim if not before.is_saturated() {
+    @count() == before.count() + 1 and @is_saturated() == (@count() == max_count)
+  }
+
+  claim never allocates
+  claim never frees
+
+  if @state() < max_count - 1 { @word += 1 } else if not @is_saturated() { @saturate() }
+}
+
+// Removes one reference, and says to free the object if that was its last. Fails if the count is
+// already zero.
+pub fn Header.release(edit self) -> Verdict fails Underflow {
+  spec before = old self
+
+  claim fails == (not before.is_saturated() and before.count() == 0)
+  claim if fails { @word == before.word }
+  claim if succeeds and not before.is_saturated() {
+    @count() == before.count() - 1 and not @is_saturated()
+  }
+
+  claim if succeeds {
+    (result is :free) == (not before.is_saturated() and before.count() == 1)
+  }
+
+  claim never allocates
+  claim never frees
+
+  if @is_saturated() { return :keep }
+  if @state() == 0 { fail Underflow { count: 0, requested: 1 } }
+  @word -= 1
+  if @state() == 0 { :free } else { :keep }
+}
+
+// The saturation bit and the count, read as one number. It's the count itself until the header is
+// saturated, and above every count afterward, so one comparison can test both.
+fn Header.state(self) -> u32 { u32.wrap(@word) }
+
+fn Header.saturate(edit self) { @word |= saturation_bit | max_count }

@@ -17,3 +17,43 @@ test "a count at the top needs its saturation bit" {
   expect Header.from_word(0x0000_0007_7fff_ffff) is none
   expect Header.from_word(0x0000_0007_ffff_ffff) is not none
 }
+
+test "only the last release says to free the object" {
+  var header = Header(7)
+  header.retain()
+  expect header.word == 0x0000_0007_0000_0002
+  expect header.release() == :keep
+  expect header.release() == :free
+  expect header.word == 0x0000_0007_0000_0000
+}
+
+test "a release at zero is refused, and borrows nothing from the tag" {
+  var header = header_of(0x0000_0007_0000_0000)
+  expect header.release() fails Underflow { count: 0, requested: 1 }
+  expect header.word == 0x0000_0007_0000_0000
+}
+
+test "an object at zero can be retained again" {
+  var header = header_of(0x0000_0007_0000_0000)
+  header.retain()
+  expect header == Header(7)
+}
+
+test "the retain that reaches the top saturates, and the one before doesn't" {
+  var header = header_of(0xffff_ffff_7fff_fffd)
+  header.retain()
+  expect header.word == 0xffff_ffff_7fff_fffe
+  header.retain()
+  expect header.word == 0xffff_ffff_ffff_ffff
+}
+
+test "a saturated header is frozen, whatever its count" {
+  word = 0x0000_0007_8000_0000 | each(u64(0), 1, 0x7fff_fffe, 0x7fff_ffff)
+  var header = header_of(word)
+  header.retain()
+  expect header.word == word
+  expect header.release() == :keep
+  expect header.word == word
+}
+
+expect "{Underflow { count: 3, requested: 5 }}" == "can't release 5 from a reference count of 3"
