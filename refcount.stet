@@ -12,6 +12,8 @@ must be proved
 must not panic
 must terminate
 
+part plain
+
 // The top of the count's field. A count that reaches this is saturated.
 pub const max_count = 0x7fff_ffff
 
@@ -109,6 +111,28 @@ pub fn Header.release(edit self) -> Verdict fails Underflow {
   if @state() == 0 { fail Underflow { count: 0, requested: 1 } }
   @word -= 1
   if @state() == 0 { :free } else { :keep }
+}
+
+// Adds n references in constant time.
+pub fn Header.retain_many(edit self, n: u64) {
+  claim same as Header.retain_singly
+  claim never allocates
+  claim never frees
+
+  // Each single retain adds 1 to the word, until the one that reaches the top.
+  prove every i in 0..n + 1 {
+    Header.retain_singly.after(i).self.word
+      == if @is_saturated() {
+        @word
+      } else if @count() + i < max_count {
+        @word + i
+      } else {
+        @tag() * (1 << 32) + saturation_bit + max_count
+      }
+  }
+
+  if @is_saturated() { return }
+  if n < max_count - @count() { @word += n } else { @saturate() }
 }
 
 // The saturation bit and the count, read as one number. It's the count itself until the header is

@@ -57,3 +57,19 @@ test "a saturated header is frozen, whatever its count" {
 }
 
 expect "{Underflow { count: 3, requested: 5 }}" == "can't release 5 from a reference count of 3"
+
+test "a bulk retain saturates exactly when it reaches the top" {
+  (n, word) = each(
+    (u64(0), u64(0x0000_0007_0000_0001)),
+    (1000, 0x0000_0007_0000_03e9),
+    (0x7fff_fffd, 0x0000_0007_7fff_fffe),
+    (0x7fff_fffe, 0x0000_0007_ffff_ffff),
+    (0x7fff_ffff, 0x0000_0007_ffff_ffff),
+    (0x1_0000_0000, 0x0000_0007_ffff_ffff),
+    (0xffff_ffff_ffff_ffff, 0x0000_0007_ffff_ffff),
+  )
+
+  var header = Header(7)
+  header.retain_many(n)
+  expect header.word == word
+}

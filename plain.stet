@@ -1,0 +1,14 @@
+// The plain versions of the bulk operations, which go one reference at a time. They define what the
+// bulk operations mean, and only proofs and tests call them.
+//
+// `same as` says nothing about a call whose plain version panics or never ends, so each rules that
+// out.
+
+part of refcount
+
+fn Header.retain_singly(edit self, n: u64) {
+  claim never panics
+  claim terminates
+
+  for _ in 0..n { @retain() }
+}
