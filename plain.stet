@@ -12,3 +12,17 @@ fn Header.retain_singly(edit self, n: u64) {
 
   for _ in 0..n { @retain() }
 }
+
+// Works on a copy, so that the header is left as it was if any one of the releases is refused.
+fn Header.release_singly(edit self, n: u64) -> Verdict fails Underflow {
+  claim never panics
+  claim terminates
+
+  var trial = self, verdict = Verdict.keep
+  for _ in 0..n {
+    verdict = trial.release() catch _ { fail Underflow { count: @count(), requested: n } }
+  }
+
+  self = trial
+  verdict
+}

@@ -135,6 +135,30 @@ pub fn Header.retain_many(edit self, n: u64) {
   if n < max_count - @count() { @word += n } else { @saturate() }
 }
 
+// Removes n references in constant time, and says to free the object if its last was among them.
+// Fails, and removes none, if it has fewer than n.
+pub fn Header.release_many(edit self, n: u64) -> Verdict fails Underflow {
+  claim same as Header.release_singly
+  claim fails == (not (old self).is_saturated() and n > (old self).count())
+  claim if fails { @word == old @word }
+  claim never allocates
+  claim never frees
+
+  // Each single release takes 1 from the word, for as long as there are references to remove.
+  spec accepted = if @is_saturated() { n } else { min(n, @count()) }
+  prove every i in 0..accepted + 1 {
+    Header.release_singly.after(i).trial.word == (if @is_saturated() { @word } else { @word - i })
+      and (Header.release_singly.after(i).verdict is :free)
+        == (not @is_saturated() and 0 < i and i == @count())
+  }
+
+  if @is_saturated() or n == 0 { return :keep }
+  count = @count()
+  if n > count { fail Underflow { count, requested: n } }
+  @word -= n
+  if n == count { :free } else { :keep }
+}
+
 // The saturation bit and the count, read as one number. It's the count itself until the header is
 // saturated, and above every count afterward, so one comparison can test both.
 fn Header.state(self) -> u32 { u32.wrap(@word) }

@@ -54,6 +54,12 @@ test "a saturated header is frozen, whatever its count" {
   expect header.word == word
   expect header.release() == :keep
   expect header.word == word
+
+  n = each(u64(0), 1, 0x7fff_ffff, 0xffff_ffff_ffff_ffff)
+  header.retain_many(n)
+  expect header.word == word
+  expect header.release_many(n) == :keep
+  expect header.word == word
 }
 
 expect "{Underflow { count: 3, requested: 5 }}" == "can't release 5 from a reference count of 3"
@@ -72,4 +78,26 @@ test "a bulk retain saturates exactly when it reaches the top" {
   var header = Header(7)
   header.retain_many(n)
   expect header.word == word
+}
+
+test "a bulk release says to free the object only when it removes the last reference" {
+  var header = header_of(0x0000_0007_7fff_fffe)
+  expect header.release_many(0x7fff_fffc) == :keep
+  expect header.word == 0x0000_0007_0000_0002
+  expect header.release_many(2) == :free
+  expect header.word == 0x0000_0007_0000_0000
+}
+
+test "a bulk release of too many removes none" {
+  n = each(u64(4), 5, 0x8000_0003, 0x1_0000_0003, 0xffff_ffff_ffff_ffff)
+  var header = header_of(0x0000_0007_0000_0003)
+  expect header.release_many(n) fails Underflow { count: 3, requested: n }
+  expect header.word == 0x0000_0007_0000_0003
+}
+
+test "releasing nothing doesn't free an object a second time" {
+  var header = Header(7)
+  expect header.release() == :free
+  expect header.release_many(0) == :keep
+  expect header.word == 0x0000_0007_0000_0000
 }
