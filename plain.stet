@@ -6,7 +6,7 @@
 
 part of refcount
 
-fn Header.retain_singly(edit self, n: u64) {
+fn Header.retain_singly(edit self, n: Amount) {
   claim never panics
   claim terminates
 
@@ -14,7 +14,7 @@ fn Header.retain_singly(edit self, n: u64) {
 }
 
 // Works on a copy, so that the header is left as it was if any one of the releases is refused.
-fn Header.release_singly(edit self, n: u64) -> Verdict fails Underflow {
+fn Header.release_singly(edit self, n: Amount) -> Verdict fails Underflow {
   claim never panics
   claim terminates
 

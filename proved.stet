@@ -1,9 +1,9 @@
 // Laws about a whole run of calls, which say that the harms a runtime fears never happen. The
 // package's users can't import this file.
 
-import ./refcount { Header, Verdict, max_count }
+import ./refcount { Amount, Header, Verdict, max_count }
 
-pub type Step = retain | release | retain_many(u64) | release_many(u64)
+pub type Step = retain | release | retain_many(Amount) | release_many(Amount)
 
 // Follows a new object through any steps, beside an exact count of the references that are held.
 // Returns whether it was never freed while in use, and never leaked unless it had saturated.

@@ -19,7 +19,10 @@ pub const max_count = 0x7fff_ffff
 
 const saturation_bit = 0x8000_0000
 
-pub type Count = u64 where it <= max_count
+pub type Count = Int where 0 <= it <= max_count
+
+// How many references to add or remove, such as the size of a collection.
+pub type Amount = Int where it >= 0
 
 pub type Header { pub readonly word: u64 }
   claim if @count() == max_count { @is_saturated() }
@@ -32,7 +35,7 @@ pub type Header { pub readonly word: u64 }
 pub type Verdict = keep | free
 
 // A release asked to remove more references than the object has.
-pub data Underflow { count: Count, requested: u64 }
+pub data Underflow { count: Count, requested: Amount }
 
 Underflow is Shown {
   fn text(self) -> Text {
@@ -72,7 +75,7 @@ pub fn Header.is_saturated(self) -> Bool {
 pub fn Header.count(self) -> Count {
   claim result == @word % (1 << 31)
 
-  @word & max_count
+  Int(@word & max_count)
 }
 
 // Adds one reference.
@@ -114,30 +117,25 @@ pub fn Header.release(edit self) -> Verdict fails Underflow {
 }
 
 // Adds n references in constant time.
-pub fn Header.retain_many(edit self, n: u64) {
+pub fn Header.retain_many(edit self, n: Amount) {
   claim same as Header.retain_singly
   claim never allocates
   claim never frees
 
-  // Each single retain adds 1 to the word, until the one that reaches the top.
+  // Each single retain adds 1 to the word, and the one that uses up the room sets the bit as well.
+  spec room = max_count - @count()
   prove every i in 0..n + 1 {
-    Header.retain_singly.after(i).self.word
-      == if @is_saturated() {
-        @word
-      } else if @count() + i < max_count {
-        @word + i
-      } else {
-        @tag() * (1 << 32) + saturation_bit + max_count
-      }
+    added = if @is_saturated() { 0 } else if i < room { i } else { room + saturation_bit }
+    Header.retain_singly.after(i).self.word == @word + added
   }
 
   if @is_saturated() { return }
-  if n < max_count - @count() { @word += n } else { @saturate() }
+  if n < max_count - @count() { @word += u64(n) } else { @saturate() }
 }
 
 // Removes n references in constant time, and says to free the object if its last was among them.
 // Fails, and removes none, if it has fewer than n.
-pub fn Header.release_many(edit self, n: u64) -> Verdict fails Underflow {
+pub fn Header.release_many(edit self, n: Amount) -> Verdict fails Underflow {
   claim same as Header.release_singly
   claim fails == (not (old self).is_saturated() and n > (old self).count())
   claim if fails { @word == old @word }
@@ -147,15 +145,15 @@ pub fn Header.release_many(edit self, n: u64) -> Verdict fails Underflow {
   // Each single release takes 1 from the word, for as long as there are references to remove.
   spec accepted = if @is_saturated() { n } else { min(n, @count()) }
   prove every i in 0..accepted + 1 {
-    Header.release_singly.after(i).trial.word == (if @is_saturated() { @word } else { @word - i })
-      and (Header.release_singly.after(i).verdict is :free)
-        == (not @is_saturated() and 0 < i and i == @count())
+    removed = if @is_saturated() { 0 } else { i }
+    Header.release_singly.after(i).trial.word == @word - removed
+      and (Header.release_singly.after(i).verdict is :free) == (removed > 0 and removed == @count())
   }
 
   if @is_saturated() or n == 0 { return :keep }
   count = @count()
   if n > count { fail Underflow { count, requested: n } }
-  @word -= n
+  @word -= u64(n)
   if n == count { :free } else { :keep }
 }
 

@@ -55,7 +55,7 @@ test "a saturated header is frozen, whatever its count" {
   expect header.release() == :keep
   expect header.word == word
 
-  n = each(u64(0), 1, 0x7fff_ffff, 0xffff_ffff_ffff_ffff)
+  n = each(0, 1, 0x7fff_ffff, Int.max_value())
   header.retain_many(n)
   expect header.word == word
   expect header.release_many(n) == :keep
@@ -66,13 +66,13 @@ expect "{Underflow { count: 3, requested: 5 }}" == "can't release 5 from a refer
 
 test "a bulk retain saturates exactly when it reaches the top" {
   (n, word) = each(
-    (u64(0), u64(0x0000_0007_0000_0001)),
+    (0, 0x0000_0007_0000_0001),
     (1000, 0x0000_0007_0000_03e9),
     (0x7fff_fffd, 0x0000_0007_7fff_fffe),
     (0x7fff_fffe, 0x0000_0007_ffff_ffff),
     (0x7fff_ffff, 0x0000_0007_ffff_ffff),
     (0x1_0000_0000, 0x0000_0007_ffff_ffff),
-    (0xffff_ffff_ffff_ffff, 0x0000_0007_ffff_ffff),
+    (Int.max_value(), 0x0000_0007_ffff_ffff),
   )
 
   var header = Header(7)
@@ -89,7 +89,7 @@ test "a bulk release says to free the object only when it removes the last refer
 }
 
 test "a bulk release of too many removes none" {
-  n = each(u64(4), 5, 0x8000_0003, 0x1_0000_0003, 0xffff_ffff_ffff_ffff)
+  n = each(4, 5, 0x8000_0003, 0x1_0000_0003, Int.max_value())
   var header = header_of(0x0000_0007_0000_0003)
   expect header.release_many(n) fails Underflow { count: 3, requested: n }
   expect header.word == 0x0000_0007_0000_0003

@@ -11,7 +11,7 @@ fn Model.word(self) -> u64 {
   u64(@tag) * 4_294_967_296 + u64(@count) + if @is_saturated { 2_147_483_648 } else { 0 }
 }
 
-fn Model.add(edit self, n: u64) {
+fn Model.add(edit self, n: Int) {
   for _ in 0..n {
     if @is_saturated { continue }
     @count += 1
@@ -20,7 +20,7 @@ fn Model.add(edit self, n: u64) {
 }
 
 // Returns none if the release is refused.
-fn Model.remove(edit self, n: u64) -> Verdict? {
+fn Model.remove(edit self, n: Int) -> Verdict? {
   if @is_saturated { return :keep }
   if n > @count { return none }
 
@@ -34,11 +34,11 @@ fn Model.remove(edit self, n: u64) -> Verdict? {
 }
 
 // Runs start near zero or near the top and take small steps, so that they often meet either end.
-type Few = u64 where it <= 12
+type Few = Int where 0 <= it <= 12
 type Step = retain | release | retain_many(Few) | release_many(Few)
 
 test "any run of calls matches the model" (tag: u32, gap: Few, is_high: Bool, steps: List<Step>) {
-  count = if is_high { top - 1 - Int(gap) } else { Int(gap) }
+  count = if is_high { top - 1 - gap } else { gap }
   var model = Model { tag, count, is_saturated: false }
   var header = Header.from_word(model.word()) else panic("the count is below the top")
   for step in steps {
@@ -57,10 +57,7 @@ test "any run of calls matches the model" (tag: u32, gap: Few, is_high: Bool, st
       }
       :release_many(n) => match model.remove(n) {
         some(verdict) => expect header.release_many(n) == verdict
-        none => expect header.release_many(n) fails Underflow {
-          count: u64(model.count),
-          requested: n,
-        }
+        none => expect header.release_many(n) fails Underflow { count: model.count, requested: n }
       }
     }
 
