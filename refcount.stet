@@ -110,10 +110,16 @@ pub fn Header.release(edit self) -> Verdict fails Underflow {
   claim never allocates
   claim never frees
 
+  // The common case comes first, and compiles to one comparison.
+  if 1 < @state() < saturation_bit {
+    @word -= 1
+    return :keep
+  }
+
   if @is_saturated() { return :keep }
-  if @state() == 0 { fail Underflow { count: 0, requested: 1 } }
+  if @count() == 0 { fail Underflow { count: 0, requested: 1 } }
   @word -= 1
-  if @state() == 0 { :free } else { :keep }
+  :free
 }
 
 // Adds n references in constant time.
