@@ -124,7 +124,13 @@ pub fn Header.release(edit self) -> Verdict fails Underflow {
 
 // Adds n references in constant time.
 pub fn Header.retain_many(edit self, n: Amount) {
+  spec before = old self
+
   claim same as Header.retain_singly
+  claim if not before.is_saturated() {
+    @count() == min(before.count() + n, max_count) and @is_saturated() == (@count() == max_count)
+  }
+
   claim never allocates
   claim never frees
 
@@ -142,9 +148,19 @@ pub fn Header.retain_many(edit self, n: Amount) {
 // Removes n references in constant time, and says to free the object if its last was among them.
 // Fails, and removes none, if it has fewer than n.
 pub fn Header.release_many(edit self, n: Amount) -> Verdict fails Underflow {
+  spec before = old self
+
   claim same as Header.release_singly
-  claim fails == (not (old self).is_saturated() and n > (old self).count())
-  claim if fails { @word == old @word }
+  claim fails == (not before.is_saturated() and n > before.count())
+  claim if fails { @word == before.word }
+  claim if succeeds and not before.is_saturated() {
+    @count() == before.count() - n and not @is_saturated()
+  }
+
+  claim if succeeds {
+    (result is :free) == (not before.is_saturated() and n > 0 and n == before.count())
+  }
+
   claim never allocates
   claim never frees
 
