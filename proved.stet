@@ -18,6 +18,8 @@ pub fn is_freed_at_the_right_time(tag: u32, steps: [Step]) -> ProofOnly<Bool> {
   for step in steps {
     invariant header.is_saturated() == reached_top
     invariant reached_top or header.count() == held
+
+    // The header agrees with the exact count, so neither harm has happened yet.
     invariant not freed_in_use and not leaked
 
     verdict = apply(edit header, step) catch _ { continue }
