@@ -18,3 +18,10 @@ zero would drop references that others may still hold. So rule 3 holds where no 
 5. A count never goes below zero. A release that would take it there is refused, and changes nothing.
 6. A release says to free an object exactly when it removed the last reference.
 7. Retaining and releasing never touch the heap.
+
+## Other rules
+- Adding or removing 0 references changes nothing, and never says to free, even at a count of 0.
+- An object whose count is 0 can be retained again, as when a finalizer revives it.
+- A raw word may have the saturation bit set with any count, as a runtime's static objects might. It's
+  frozen at that count.
+- A negative n is the caller's bug. `Amount` rules it out, so passing one panics in the caller.
