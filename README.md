@@ -43,12 +43,12 @@ For every header and every n:
 - A retain saturates exactly when the count reaches the top. Once a header is saturated, no retain or
   release changes it, fails or says `:free`.
 - A release is refused exactly when it would take an unsaturated count below zero, and the header is
-  then unchanged.
+  then unchanged. Its `Underflow` holds the header's count and the amount that was asked for.
 - Over any run of calls on a new object, `:free` never comes while a reference is held. It always
   comes with the release of the last one, unless the count has ever reached the top (proved.stet).
 - The fields are in the bits shown above, and `from_word` accepts every word but those described.
 - The calls never panic, and retains and releases never allocate or free memory. The compiler checks
   the heap rule in this package's native build, and not for JavaScript.
 
-The numbers and the message in an `Underflow` are only tested. Tests also compare runs of calls with
-an independent model, and walk a count from 1 to the top and from just below it down to 0.
+The message of an `Underflow` is only tested. Tests also compare runs of calls with an
+independent model, and walk a count from 1 to the top and from just below it down to 0.

@@ -99,6 +99,7 @@ pub fn Header.release(edit self) -> Verdict fails Underflow {
 
   claim fails == (not before.is_saturated() and before.count() == 0)
   claim if fails { @word == before.word }
+  claim if fails error { error.count == before.count() and error.requested == 1 }
   claim if succeeds and not before.is_saturated() {
     @count() == before.count() - 1 and not @is_saturated()
   }
@@ -153,6 +154,7 @@ pub fn Header.release_many(edit self, n: Amount) -> Verdict fails Underflow {
   claim same as Header.release_singly
   claim fails == (not before.is_saturated() and n > before.count())
   claim if fails { @word == before.word }
+  claim if fails error { error.count == before.count() and error.requested == n }
   claim if succeeds and not before.is_saturated() {
     @count() == before.count() - n and not @is_saturated()
   }
