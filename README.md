@@ -44,8 +44,10 @@ For every header and every n:
   release changes it, fails or says `:free`.
 - A release is refused exactly when it would take an unsaturated count below zero, and the header is
   then unchanged. Its `Underflow` holds the header's count and the amount that was asked for.
-- Over any run of calls on a new object, `:free` never comes while a reference is held. It always
-  comes with the release of the last one, unless the count has ever reached the top (proved.stet).
+- Over any run of calls on a new object, the header keeps its tag, and its count is the number of
+  references that are held, until that number reaches the top (proved.stet). Until then, a call is
+  refused exactly when it releases more than are held, and says `:free` exactly when it releases the
+  last. From then on, no call is refused or says `:free`.
 - The fields are in the bits shown above, and `from_word` accepts every word but those described.
 - The calls never panic, and retains and releases never allocate or free memory. The compiler checks
   the heap rule in this package's native build, and not for JavaScript.

@@ -6,27 +6,32 @@ import ./refcount { Amount, Header, Verdict, max_count }
 pub type Step = retain | release | retain_many(Amount) | release_many(Amount)
 
 // Follows a new object through any steps, beside an exact count of the references that are held.
-// Returns whether it was never freed while in use, never leaked unless it had saturated, and
-// refused just the releases of more than was held, with the true numbers.
+// Returns whether no harm came to it. The steps can stop anywhere, so this covers every point in a
+// run.
 pub fn is_freed_at_the_right_time(tag: u32, steps: [Step]) -> ProofOnly<Bool> {
   claim result
+
+  // `result` says nothing about a run that doesn't return.
+  claim never panics
+  claim terminates
 
   var header = Header(tag)
   spec var held = 1
   spec var reached_top = false
-  spec var freed_in_use = false
-  spec var leaked = false
-  spec var misjudged = false
-  spec var misreported = false
+  spec var wrongly_freed = false  // It was in use, immortal or already freed.
+  spec var leaked = false         // It lost its last reference while mortal, and was kept.
+  spec var misjudged = false      // A fair step was refused, or a release of too many was accepted.
+  spec var misreported = false    // An Underflow had the wrong numbers.
   for step in steps {
-    invariant header.is_saturated() == reached_top
+    invariant header.tag() == tag and header.is_saturated() == reached_top
     invariant reached_top or header.count() == held
 
     // The header agrees with the exact count, so no harm has happened yet.
-    invariant not (freed_in_use or leaked or misjudged or misreported)
+    invariant not (wrongly_freed or leaked or misjudged or misreported)
 
-    // The exact count alone says whether a step should be refused. The header has no say in it.
+    // The exact count alone says how a step should end. The header has no say in it.
     spec is_too_many = not reached_top and held + change(step) < 0
+    spec is_last = not reached_top and held > 0 and held + change(step) == 0
     verdict = apply(edit header, step) catch error {
       spec misjudged = misjudged or not is_too_many
       spec misreported = misreported or error.count != held or error.requested != -change(step)
@@ -34,16 +39,17 @@ pub fn is_freed_at_the_right_time(tag: u32, steps: [Step]) -> ProofOnly<Bool> {
     }
 
     spec misjudged = misjudged or is_too_many
+    spec wrongly_freed = wrongly_freed or (verdict is :free and not is_last)
+    spec leaked = leaked or (verdict is :keep and is_last)
     spec held += change(step)
     spec reached_top = reached_top or held >= max_count
-    spec freed_in_use = freed_in_use or (verdict is :free and held != 0)
-    spec leaked =
-      leaked or (change(step) < 0 and held == 0 and not reached_top and verdict is :keep)
   }
 
   proof_only(
-    not (freed_in_use or leaked or misjudged or misreported)
-      and header.is_saturated() == reached_top,
+    not (wrongly_freed or leaked or misjudged or misreported)
+      and header.tag() == tag
+      and header.is_saturated() == reached_top
+      and (reached_top or header.count() == held),
   )
 }
 
