@@ -64,6 +64,17 @@ test "a saturated header is frozen, whatever its count" {
 
 expect "{Underflow { count: 3, requested: 5 }}" == "can't release 5 from a reference count of 3"
 
+test "an Underflow's message has the largest count and amount in full" {
+  var header = header_of(0x0000_0007_7fff_fffe), message = ""
+  _ = header.release_many(Int.max_value()) catch error { message = "{error}" }
+  expect message == "can't release 9223372036854775807 from a reference count of 2147483646"
+}
+
+test "both numbers can be read back from an Underflow's message" (error: Underflow) {
+  message = "{error}"
+  expect message.words().filter_map(word => word.to_int()) == [error.requested, error.count]
+}
+
 test "a bulk retain saturates exactly when it reaches the top" {
   (n, word) = each(
     (0, 0x0000_0007_0000_0001),
