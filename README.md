@@ -51,6 +51,8 @@ For every header and every n:
 - The fields are in the bits shown above, and `from_word` accepts every word but those described.
 - The calls never panic, and retains and releases never allocate or free memory. The compiler checks
   the heap rule in this package's native build, and not for JavaScript.
+- Retains and releases run no loop, so their work doesn't grow with n or the count. That's proved of
+  Stet's model of cost, and the times above are only measured.
 
 The message of an `Underflow` is only tested. Tests also compare runs of calls with an
 independent model, and walk a count from 1 to the top and from just below it down to 0.
