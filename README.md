@@ -48,7 +48,8 @@ For every header and every n:
   references that are held, until that number reaches the top (proved.stet). Until then, a call is
   refused exactly when it releases more than are held, and says `:free` exactly when it releases the
   last. From then on, no call is refused or says `:free`.
-- The fields are in the bits shown above, and `from_word` accepts every word but those described.
+- The fields are in the bits shown above, and `from_word` accepts every word but those described. A
+  header's own `word` always reads back as the same header.
 - The calls never panic, and retains and releases never allocate or free memory. The compiler checks
   the heap rule in this package's native build, and not for JavaScript.
 - Retains and releases run no loop, so their work doesn't grow with n or the count. That's proved of

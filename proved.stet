@@ -1,7 +1,12 @@
-// Laws about a whole run of calls, which say that the harms a runtime fears never happen. The
+// Laws about several calls together, which say that the harms a runtime fears never happen. The
 // package's users can't import this file.
 
 import ./refcount { Amount, Header, Verdict, max_count }
+
+// A runtime that stores a header as a raw word can always read it back.
+pub proof fn stored_word_reads_back(header: Header) {
+  claim Header.from_word(header.word) == header
+}
 
 pub type Step = retain | release | retain_many(Amount) | release_many(Amount)
 
