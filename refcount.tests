@@ -112,3 +112,8 @@ test "releasing nothing doesn't free an object a second time" {
   expect header.release_many(0) == :keep
   expect header.word == 0x0000_0007_0000_0000
 }
+
+test "a negative number isn't an amount" {
+  expect Amount.of(each(-1, Int.min_value())) is none
+  expect Amount.of(0) == 0
+}
