@@ -16,8 +16,9 @@ zero would drop references that others may still hold. So rule 3 holds where no 
 4. A count that reaches the top of its field is saturated. From then on its header never changes,
    and the object is never reported as ready to free.
 5. A count never goes below zero. A release that would take it there is refused, and changes nothing.
+   No other release is refused. A refusal reports the count and the amount that was asked for.
 6. A release says to free an object exactly when it removed the last reference.
-7. Retaining and releasing never touch the heap.
+7. Retaining and releasing never touch the heap, and take constant time.
 
 ## Other rules
 - Adding or removing 0 references changes nothing, and never says to free, even at a count of 0.

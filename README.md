@@ -35,7 +35,7 @@ header is a plain value and isn't atomic, so edit it where it's stored, and from
 demo/main.stet is a longer example. Build it with `stet build demo/main.stet -o tmp/demo`.
 
 ## What's proved
-For every header and every n:
+For every header, and every n of 0 or more:
 - No retain or release changes the tag.
 - `retain_many(n)` leaves the same header as n retains.
 - `release_many(n)` is refused exactly when one of n releases would be. Otherwise it leaves the same
@@ -44,10 +44,10 @@ For every header and every n:
   release changes it, fails or says `:free`.
 - A release is refused exactly when it would take an unsaturated count below zero, and the header is
   then unchanged. Its `Underflow` holds the header's count and the amount that was asked for.
-- Over any run of calls on a new object, the header keeps its tag, and its count is the number of
-  references that are held, until that number reaches the top (proved.stet). Until then, a call is
-  refused exactly when it releases more than are held, and says `:free` exactly when it releases the
-  last. From then on, no call is refused or says `:free`.
+- Over any run of calls on a new object, the count is the number of references that are held, until
+  that reaches the top. Up to then, a call is refused exactly when it releases more than are held,
+  and says `:free` exactly when it releases the last. From then on, no call is refused or says
+  `:free` (proved.stet).
 - The fields are in the bits shown above, and `from_word` accepts every word but those described. A
   header's own `word` always reads back as the same header.
 - The calls never panic, and retains and releases never allocate or free memory. The compiler checks
@@ -55,5 +55,13 @@ For every header and every n:
 - Retains and releases run no loop, so their work doesn't grow with n or the count. That's proved of
   Stet's model of cost, and the times above are only measured.
 
-The message of an `Underflow` is only tested. Tests also compare runs of calls with an
-independent model, and walk a count from 1 to the top and from just below it down to 0.
+The proofs stop at the header. They don't show that a runtime makes one call for each reference that
+it gains or drops, acts on `:free`, keeps to one thread at a time, or never overwrites a header with
+another.
+
+A negative n is stopped in the caller. Where the compiler can't rule one out, it's checked at run
+time, and panics.
+
+The wording of an `Underflow`'s message, and the numbers as they're printed in it, are only tested.
+Tests also compare runs of calls with an independent model, and walk a count from 1 to the top and
+from just below it down to 0.
