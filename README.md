@@ -52,8 +52,6 @@ For every header, and every n of 0 or more:
   header's own `word` always reads back as the same header.
 - The calls never panic, and retains and releases never allocate or free memory. The compiler checks
   the heap rule in this package's native build, and not for JavaScript.
-- Retains and releases run no loop, so their work doesn't grow with n or the count. That's proved of
-  Stet's model of cost, and the times above are only measured.
 
 The proofs stop at the header. They don't show that a runtime makes one call for each reference that
 it gains or drops, acts on `:free`, keeps to one thread at a time, or never overwrites a header with
@@ -63,5 +61,6 @@ A negative n is stopped in the caller. Where the compiler can't rule one out, it
 time, and panics.
 
 The wording of an `Underflow`'s message, and the numbers as they're printed in it, are only tested.
-Tests also compare runs of calls with an independent model, and walk a count from 1 to the top and
-from just below it down to 0.
+So is constant time, by bulk calls that would take hours if they went one reference at a time. Tests
+also compare runs of calls with an independent model, and walk a count from 1 to the top and from
+just below it down to 0.

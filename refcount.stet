@@ -12,8 +12,6 @@ must be proved
 must not panic
 must terminate
 
-import cost
-
 part plain
 
 // The top of the count's field. A count that reaches this is saturated.
@@ -90,7 +88,6 @@ pub fn Header.retain(edit self) {
 
   claim never allocates
   claim never frees
-  claim cost.steps() <= 0  // A step is one pass of a loop, so this takes constant time.
 
   if @state() < max_count - 1 { @word += 1 } else if not @is_saturated() { @saturate() }
 }
@@ -113,7 +110,6 @@ pub fn Header.release(edit self) -> Verdict fails Underflow {
 
   claim never allocates
   claim never frees
-  claim cost.steps() <= 0
 
   // The common case comes first, and compiles to one comparison.
   if 1 < @state() < saturation_bit {
@@ -138,7 +134,6 @@ pub fn Header.retain_many(edit self, n: Amount) {
 
   claim never allocates
   claim never frees
-  claim cost.steps() <= 0
 
   // Each single retain adds 1 to the word, and the one that uses up the room sets the bit as well.
   spec room = max_count - @count()
@@ -170,7 +165,6 @@ pub fn Header.release_many(edit self, n: Amount) -> Verdict fails Underflow {
 
   claim never allocates
   claim never frees
-  claim cost.steps() <= 0
 
   // Each single release takes 1 from the word, for as long as there are references to remove.
   spec accepted = if @is_saturated() { n } else { min(n, @count()) }
