@@ -57,8 +57,8 @@ The proofs stop at the header. They don't show that a runtime makes one call for
 it gains or drops, acts on `:free`, keeps to one thread at a time, or never overwrites a header with
 another.
 
-A negative n is stopped in the caller. Where the compiler can't rule one out, it's checked at run
-time, and panics.
+A negative n is stopped in the caller, and it's proved that no other n is. Where the compiler can't
+rule one out, it's checked at run time, and panics.
 
 The wording of an `Underflow`'s message, and the numbers as they're printed in it, are only tested.
 So is constant time, by bulk calls that would take hours if they went one reference at a time. Tests

@@ -8,6 +8,12 @@ pub proof fn stored_word_reads_back(header: Header) {
   claim Header.from_word(header.word) == header
 }
 
+// Every claim about a bulk call is for an Amount, so a narrower type would shrink them all. A
+// proof's Ints are unbounded, which is why this names the largest that a caller can have.
+pub proof fn amount_excludes_only_negatives(n: Int) {
+  claim (Amount.of(n) is not none) == (0 <= n <= Int.max_value())
+}
+
 pub type Step = retain | release | retain_many(Amount) | release_many(Amount)
 
 // Follows a new object through any steps, beside an exact count of the references that are held.
