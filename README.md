@@ -55,7 +55,8 @@ For every header, and every n of 0 or more:
 
 The proofs stop at the header. They don't show that a runtime makes one call for each reference that
 it gains or drops, acts on `:free`, keeps to one thread at a time, or never overwrites a header with
-another.
+another. Nor do they stop a retain after `:free`. That revives the object, so its next last release
+says `:free` a second time.
 
 A negative n is stopped in the caller, and it's proved that no other n is. Where the compiler can't
 rule one out, it's checked at run time, and panics.

@@ -18,7 +18,7 @@ pub type Step = retain | release | retain_many(Amount) | release_many(Amount)
 
 // Follows a new object through any steps, beside an exact count of the references that are held.
 // Returns whether no harm came to it. The steps can stop anywhere, so this covers every point in a
-// run.
+// run. A retain at zero counts as a revival, after which the object may be freed again.
 pub fn is_freed_at_the_right_time(tag: u32, steps: [Step]) -> ProofOnly<Bool> {
   claim result
 
@@ -29,7 +29,7 @@ pub fn is_freed_at_the_right_time(tag: u32, steps: [Step]) -> ProofOnly<Bool> {
   var header = Header(tag)
   spec var held = 1
   spec var reached_top = false
-  spec var wrongly_freed = false  // It was in use, immortal or already freed.
+  spec var wrongly_freed = false  // It was in use, immortal or already at zero.
   spec var leaked = false         // It lost its last reference while mortal, and was kept.
   spec var misjudged = false      // A fair step was refused, or a release of too many was accepted.
   spec var misreported = false    // An Underflow had the wrong numbers.

@@ -78,7 +78,8 @@ pub fn Header.count(self) -> Count {
   Int(@word & max_count)
 }
 
-// Adds one reference.
+// Adds one reference. At a count of zero this revives the object, so don't call it on one that has
+// been freed.
 pub fn Header.retain(edit self) {
   spec before = old self
 
@@ -123,7 +124,7 @@ pub fn Header.release(edit self) -> Verdict fails Underflow {
   :free
 }
 
-// Adds n references in constant time.
+// Adds n references in constant time. Like `retain`, it can revive an object whose count is zero.
 pub fn Header.retain_many(edit self, n: Amount) {
   spec before = old self
 

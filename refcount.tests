@@ -39,6 +39,14 @@ test "an object at zero can be retained again" {
   expect header == Header(7)
 }
 
+test "an object that's retained after its last release is reported free again" {
+  n = each(1, 1000)
+  var header = Header(7)
+  expect header.release() == :free
+  header.retain_many(n)
+  expect header.release_many(n) == :free
+}
+
 test "the retain that reaches the top saturates, and the one before doesn't" {
   var header = header_of(0xffff_ffff_7fff_fffd)
   header.retain()
