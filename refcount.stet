@@ -26,6 +26,7 @@ pub type Amount = Int where it >= 0
 
 pub type Header { pub readonly word: u64 }
   claim if @count() == max_count { @is_saturated() }
+  // These two don't cover a plain function that takes `edit header`, so make any new edit a method.
   claim every pub method { @tag() == (old self).tag() }
   claim every pub method {
     if (old self).is_saturated() { @word == old @word }
