@@ -26,3 +26,19 @@ fn Header.release_singly(edit self, n: Amount) -> Verdict fails Underflow {
   self = trial
   verdict
 }
+
+// Works on a copy too, so that the table is left as it was if a slot is refused.
+fn retain_collection_singly(edit table: [Header], slots: [Slot]) fails Refusal {
+  claim never panics
+  claim terminates
+
+  var trial = copy table
+  for position, slot in slots {
+    object = slot else continue
+    edit header = trial.get(object)
+      else fail Refusal { problem: :not_in_table(object), position, holder: none }
+    header.retain()
+  }
+
+  table.copy_from(trial)
+}
