@@ -6,7 +6,13 @@ part of refcount
 // The number of an object in the table, or none if the slot is empty.
 pub type Slot = Int?
 
-pub type Problem = not_in_table(Int)
+// Gives the slots that an object holds. A refused release asks a second time, to undo its work, so
+// this can't have effects that would change its answer.
+pub type SlotsOf = pure fn(Int) -> [Slot] uses nothing
+
+// Each case starts with the slot's number. An Underflow has the object's count before the call, and
+// the amount that the call had asked of it, this slot included.
+pub type Problem = not_in_table(Int) | underflow(Int, Underflow) | no_room(Int)
 
 // Why a call was refused, and at which slot. `holder` is the object that holds the slot, or none if
 // it's one of the collection's own.
@@ -17,6 +23,11 @@ Refusal is Shown {
     owner = if @holder is some(object) { "object {object}" } else { "the collection" }
     reason = match @problem {
       :not_in_table(number) => "{number} isn't in the table"
+      :underflow(object, Underflow { count, requested }) => {
+        verb = if requested == 1 { "was" } else { "were" }
+        "object {object} has a count of {count}, and {requested} {verb} asked"
+      }
+      :no_room(object) => "there's no room for object {object}"
     }
 
     "refused at position {@position} of {owner}: {reason}"
@@ -54,6 +65,76 @@ pub fn retain_collection(edit table: [Header], slots: [Slot]) fails Refusal {
   }
 
   retain_slots(edit table, slots)
+}
+
+// Removes a reference from the object in each slot, and then from what's held by each object that
+// lost its last. Lists those objects at the start of `room`, in that order, and returns how many
+// there are. Room for `table.size` objects is always enough.
+//
+// If it fails, every header is as it was, and whatever is in `room` means nothing.
+pub fn release_collection(
+  edit table: [Header],
+  slots: [Slot],
+  slots_of: SlotsOf,
+  edit room: [Int],
+) -> Size fails Refusal {
+  claim never allocates
+  claim never frees
+
+  // The list doubles as the queue. Turn 0 is the collection's, and each listed object then has one.
+  var listed: Size = 0, turn: Size = 0
+  while turn <= listed {
+    holder = if turn == 0 { none } else { room[turn - 1] }
+    held = if holder is some(object) { slots_of(object) } else { slots }
+    for position, slot in held {
+      object = slot else continue
+      release_slot(edit table, object, edit room, edit listed) catch obstacle {
+        // A release never saturates a count, so a retain undoes it exactly.
+        retain_slots(edit table, held[..position])
+        if turn > 0 {
+          for earlier in reverse room[..turn - 1] { retain_slots(edit table, slots_of(earlier)) }
+          retain_slots(edit table, slots)
+        }
+
+        fail Refusal { problem: obstacle.problem(object, table), position, holder }
+      }
+    }
+
+    turn += 1
+  }
+
+  listed
+}
+
+// A Problem without its numbers, since an object's count isn't known until the call is undone.
+type Obstacle = not_in_table | at_zero | no_room
+
+// Removes one reference, and lists the object if that was its last. If it fails, it changes
+// nothing.
+fn release_slot(edit table: [Header], object: Int, edit room: [Int], edit listed: Size)
+    fails Obstacle {
+  var header = table.get(object) else fail :not_in_table
+  verdict = header.release() catch _ { fail :at_zero }
+  if verdict is :free {
+    if listed == room.size { fail :no_room }
+    room[listed] = object
+    listed += 1
+  }
+
+  table[object] = header
+}
+
+// `table` is as it was before the call.
+fn Obstacle.problem(self, object: Int, table: [Header]) -> Problem {
+  match self {
+    :not_in_table => :not_in_table(object)
+    :no_room => :no_room(object)
+    :at_zero => {
+      // The earlier slots took all of its references, and this one asked for another.
+      count = table[object].count()
+      :underflow(object, Underflow { count, requested: count + 1 })
+    }
+  }
 }
 
 fn retain_slots(edit table: [Header], slots: [Slot]) {

@@ -1,10 +1,27 @@
-import refcount { Header, Refusal, retain_collection }
+import refcount { Header, Problem, Refusal, Slot, Underflow, release_collection, retain_collection }
 
 fn header_of(word: u64) -> Header { Header.from_word(word) else panic("not a header") }
 
 // The objects have these counts, and the tags 7, 8, 9 and so on.
 fn table_of(counts: [Int]) -> List<Header> {
   List.filled_by(counts.size, i => header_of((u64(7 + i) << 32) | u64(counts[i])))
+}
+
+// Returns the objects to free. An object past the end of `holdings` holds nothing, and unless
+// `room_size` is given, there's room for the whole table.
+fn release(
+  edit table: [Header],
+  slots: [Slot],
+  holdings: [List<Slot>] = [],
+  room_size: Int? = none,
+) -> List<Int> fails Refusal {
+  var room = List.filled(room_size else table.size, -1)
+  listed = release_collection(edit table, slots, object => holdings.get(object) else [], edit room)
+  copy room[..listed]
+}
+
+fn underflow(object: Int, count: Int, requested: Int) -> Problem {
+  :underflow(object, Underflow { count, requested })
 }
 
 test "a retain adds a reference for each slot that isn't empty" {
@@ -51,5 +68,132 @@ test "a retain revives an object at zero" {
   expect table == table_of([1])
 }
 
-expect "{Refusal { problem: :not_in_table(9), position: 1, holder: none }}"
-  == "refused at position 1 of the collection: 9 isn't in the table"
+test "a release lists objects in the order that they lose their last reference" {
+  var table = table_of([2, 4, 1])
+  expect release(edit table, [1, none, 0, 1]) == []
+  expect table == table_of([1, 2, 1])
+  expect release(edit table, [1, 2, 0, 1]) == [2, 0, 1]
+  expect table == table_of([0, 0, 0])
+}
+
+test "a release is refused at its first problem, and removes nothing" {
+  var table = table_of([1, 2, 1])
+  expect release(edit table, [0, 1, 2, 2, 9]) fails Refusal {
+    problem: underflow(2, 1, 2),
+    position: 3,
+    holder: none,
+  }
+
+  expect table == table_of([1, 2, 1])
+
+  number = each(9, 3, -1, 0x1_0000_0000, Int.min_value(), Int.max_value())
+  expect release(edit table, [0, number, 2, 2]) fails Refusal {
+    problem: :not_in_table(number),
+    position: 1,
+    holder: none,
+  }
+
+  expect table == table_of([1, 2, 1])
+}
+
+test "a nested release needs room for each object that it frees" {
+  var table = table_of([1, 1, 1, 2, 2])
+  holdings: List<List<Slot>> = [[2, none, 3], [3, 4], [], [], [99]]
+  expect release(edit table, [0, 1], holdings, room_size: 3) fails Refusal {
+    problem: :no_room(3),
+    position: 0,
+    holder: 1,
+  }
+
+  expect table == table_of([1, 1, 1, 2, 2])
+
+  expect release(edit table, [0, 1], holdings, room_size: 4) == [0, 1, 2, 3]
+  expect table == table_of([0, 0, 0, 0, 1])
+}
+
+test "an object that a collection saturated is never released" {
+  var table = table_of([2_147_483_645, 1])
+  retain_collection(edit table, [0, 0, 0])
+  expect release(edit table, [0, 0], [[1]]) == []
+  expect table == [header_of(0x0000_0007_ffff_ffff), Header(8)]
+}
+
+test "an immortal object with a count of 1 is neither freed nor given a reference back" {
+  start = [header_of(0x0000_0007_8000_0001), Header(8)]
+  var table = copy start
+  expect release(edit table, [0, 0], [[1]]) == []
+  expect table == start
+  expect release(edit table, [0, 1, 1], [[1]]) fails Refusal {
+    problem: underflow(1, 1, 2),
+    position: 2,
+    holder: none,
+  }
+
+  expect table == start
+}
+
+test "undoing a release doesn't saturate a count that was just below the top" {
+  var table = table_of([2_147_483_646])
+  expect release(edit table, [0, 0, 1]) fails Refusal {
+    problem: :not_in_table(1),
+    position: 2,
+    holder: none,
+  }
+
+  expect table == table_of([2_147_483_646])
+}
+
+test "a cycle isn't collected, and releasing its own reference is refused" {
+  var table = table_of([2, 1])
+  expect release(edit table, [0], [[1], [0]]) == []
+  expect table == table_of([1, 1])
+  expect release(edit table, [0], [[1], [0]]) fails Refusal {
+    problem: underflow(0, 1, 2),
+    position: 0,
+    holder: 1,
+  }
+
+  expect table == table_of([1, 1])
+}
+
+test "an empty table and no room are enough to release no objects" {
+  var table = table_of([])
+  expect release(edit table, []) == []
+  expect release(edit table, [none, none]) == []
+}
+
+test "a revived object is freed once more" {
+  var table = table_of([0])
+  retain_collection(edit table, [0])
+  expect release(edit table, [0]) == [0]
+  expect release(edit table, [0]) fails Refusal {
+    problem: underflow(0, 0, 1),
+    position: 0,
+    holder: none,
+  }
+
+  expect table == table_of([0])
+}
+
+test "a refusal prints all of its facts" {
+  (refusal, sentence) = each(
+    (
+      Refusal { problem: :not_in_table(9), position: 1, holder: none },
+      "refused at position 1 of the collection: 9 isn't in the table",
+    ),
+    (
+      Refusal { problem: underflow(4, 1, 2), position: 3, holder: 5 },
+      "refused at position 3 of object 5: object 4 has a count of 1, and 2 were asked",
+    ),
+    (
+      Refusal { problem: underflow(4, 0, 1), position: 3, holder: 0 },
+      "refused at position 3 of object 0: object 4 has a count of 0, and 1 was asked",
+    ),
+    (
+      Refusal { problem: :no_room(3), position: 0, holder: 1 },
+      "refused at position 0 of object 1: there's no room for object 3",
+    ),
+  )
+
+  expect "{refusal}" == sentence
+}
