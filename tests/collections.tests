@@ -143,6 +143,38 @@ test "undoing a release doesn't saturate a count that was just below the top" {
   expect table == table_of([2_147_483_646])
 }
 
+fn only_slots_of(expected: Int, object: Int, slots: [Slot]) -> [Slot] {
+  if object != expected { panic("looked at the slots of object {object}") }
+  slots
+}
+
+test "the slots of an object that stays are never looked at" {
+  var table = [
+    Header(7),
+    header_of(0x0000_0008_0000_0003),
+    header_of(0x0000_0009_8000_0001),
+    Header(10),
+  ]
+  var room = [0; 4]
+
+  // Object 3 is listed, but the call is refused before its turn.
+  faulty: List<Slot> = [1, 2, 3, 4]
+  expect release_collection(
+    edit table,
+    [0, 1, 2],
+    object => only_slots_of(0, object, faulty),
+    edit room,
+  ) fails
+
+  sound: List<Slot> = [1, 2]
+  expect release_collection(
+    edit table,
+    [0, 1, 2],
+    object => only_slots_of(0, object, sound),
+    edit room,
+  ) == 1
+}
+
 test "a cycle isn't collected, and releasing its own reference is refused" {
   var table = table_of([2, 1])
   expect release(edit table, [0], [[1], [0]]) == []

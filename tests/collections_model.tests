@@ -1,0 +1,136 @@
+// Compares the calls on collections with a model that's written from the rules' words. The model
+// works out a release from a queue of slots and a tally of what was asked, with no header to edit
+// and nothing to undo.
+
+import refcount { Header, Problem, Refusal, Slot, Underflow, release_collection, retain_collection }
+import sim
+
+const top = 2_147_483_647
+
+data Object { count: Int, is_saturated: Bool, slots: List<Slot> }
+
+fn headers(objects: [Object]) -> List<Header> {
+  List.filled_by(objects.size, i => {
+    saturation = if objects[i].is_saturated { 2_147_483_648 } else { 0 }
+    word = u64((i + 1) * 4_294_967_296 + saturation + objects[i].count)
+    Header.from_word(word) else panic("not a header")
+  })
+}
+
+fn model_retain(edit objects: List<Object>, slots: [Slot]) fails Refusal {
+  var after = copy objects
+  for position, slot in slots {
+    number = slot else continue
+    edit object = after.get(number)
+      else fail Refusal { problem: :not_in_table(number), position, holder: none }
+    if object.is_saturated { continue }
+    object.count += 1
+    object.is_saturated = object.count == top
+  }
+
+  objects = after
+}
+
+fn model_release(edit objects: List<Object>, slots: [Slot], room_size: Int) -> List<Int>
+    fails Refusal {
+  var queue = Deque<(Slot, Size, Int?)>(), asked = List.filled(objects.size, 0), freed = List<Int>()
+  for position, slot in slots { queue.push_back((slot, position, none)) }
+  while queue.pop_front() is some((slot, position, holder)) {
+    number = slot else continue
+    object = objects.get(number)
+      else fail Refusal { problem: :not_in_table(number), position, holder }
+    if object.is_saturated { continue }
+
+    asked[number] += 1
+    if asked[number] > object.count {
+      problem =
+        Problem.underflow(number, Underflow { count: object.count, requested: asked[number] })
+      fail Refusal { problem, position, holder }
+    }
+
+    if asked[number] == object.count {
+      if freed.size == room_size { fail Refusal { problem: :no_room(number), position, holder } }
+      freed.push(number)
+      for at, held in object.slots { queue.push_back((held, at, number)) }
+    }
+  }
+
+  for number, edit object in objects { object.count -= asked[number] }
+  freed
+}
+
+// Mostly an object, and now and then empty or just outside the table.
+fn any_slots(table_size: Int) -> List<Slot> {
+  List.filled_by(Sim.below(4), _ => match Sim.below(24) {
+    0 => -1
+    1 => table_size
+    2..=5 => none
+    else => Sim.below(table_size)
+  })
+}
+
+// Most counts are the true number of references, so that a release often runs through several
+// levels. The rest are off by one, near the top or immortal.
+fn any_objects(size: Int, roots: [Slot]) -> List<Object> {
+  holdings = List.filled_by(
+    size,
+    holder => any_slots(size).filter(slot => (slot else size) > holder or Sim.below(4) == 0),
+  )
+  List.filled_by(size, number => {
+    references = (holdings.flat_map(slots => slots) + roots).count(slot => slot == number)
+    (count, is_saturated) = match Sim.below(12) {
+      0 => (max(references - 1, 0), false)
+      1 => (references + 1, false)
+      2 => (top - 1 - Sim.below(3), false)
+      3 => (references, true)
+      else => (references, false)
+    }
+
+    Object { count, is_saturated, slots: holdings[number] }
+  })
+}
+
+fn check_retain(edit table: [Header], edit objects: List<Object>, slots: [Slot]) {
+  var expected: Refusal? = none, actual: Refusal? = none
+  model_retain(edit objects, slots) catch refusal { expected = refusal }
+  retain_collection(edit table, slots) catch refusal { actual = refusal }
+  expect actual == expected
+  expect table == headers(objects)
+}
+
+fn check_release(edit table: [Header], edit objects: List<Object>, slots: [Slot], room_size: Int) {
+  var expected: Refusal? = none, actual: Refusal? = none, room = List.filled(room_size, -1)
+  freed = model_release(edit objects, slots, room_size) catch refusal {
+    expected = refusal
+    []
+  }
+
+  listed = release_collection(
+    edit table,
+    slots,
+    number => objects[number].slots,
+    edit room,
+  ) catch refusal {
+    actual = refusal
+    0
+  }
+
+  expect actual == expected and room[..listed] == freed
+  expect table == headers(objects)
+}
+
+type TableSize = Int where 1 <= it <= 8
+
+test "calls on any objects match the model" (size: TableSize) {
+  for _ in 0..20 {
+    roots = [0] + any_slots(size)
+    var objects = any_objects(size, roots)
+    var table = headers(objects)
+    check_release(edit table, edit objects, roots, Sim.below(size + 1))
+    check_release(edit table, edit objects, roots, size)
+
+    others = any_slots(size)
+    check_retain(edit table, edit objects, others)
+    check_release(edit table, edit objects, others, size)
+  }
+}
