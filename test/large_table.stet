@@ -1,0 +1,81 @@
+// Runs the calls on collections against a chain of ten million objects. A call that took time for
+// the whole table would need hours here, and one that recursed would run out of stack.
+
+import refcount { Header, Refusal, Slot, release_collection, retain_collection }
+
+const size = 10_000_000
+const calls = 1_000_000
+
+// Each object holds one of the links, and the last holds nothing if the links stop short of it.
+type Chain { table: List<Header>, links: List<Slot>, room: List<Int> }
+
+fn Chain.release(edit self, slots: [Slot]) -> Size fails Refusal {
+  release_collection(
+    edit @table,
+    slots,
+    object => @links[object..min(object + 1, @links.size)],
+    edit @room,
+  )
+}
+
+fn Chain.refusal(edit self, slots: [Slot]) -> Refusal? {
+  _ = @release(slots) catch refusal { return refusal }
+  none
+}
+
+fn check(holds: Bool, rule: Str) {
+  if not holds { panic("broken: {rule}") }
+}
+
+fn timed<E>(job: Str, run: fn() fails E) fails E {
+  start = Clock.monotonic()
+  run()
+  elapsed = Clock.monotonic() - start
+  Console.print("{job}: {elapsed}")
+  check(elapsed < 10s, "{job} takes under 10 seconds")
+}
+
+fn main() {
+  var chain = Chain {
+    table: List.filled(size, Header(7)),
+    links: List.filled_by(size, object => some(object + 1)),
+    room: List.filled(size, -1),
+  }
+
+  timed("a million retains and releases", () => {
+    for _ in 0..calls {
+      retain_collection(edit chain.table, [5])
+      check(chain.release([5]) == 0, "an object in use is kept")
+    }
+  })
+
+  timed("a million small refusals", () => {
+    var refused = 0
+    for _ in 0..calls {
+      retain_collection(edit chain.table, [5, size]) catch _ { refused += 1 }
+      refused += Int(chain.refusal([5, 5]) is not none)
+      refused += Int(chain.refusal([size - 3]) is not none)
+    }
+
+    check(refused == 3 * calls, "each is refused")
+  })
+
+  timed("a refusal at the end of the chain", () => {
+    expected = Refusal { problem: :not_in_table(size), position: 0, holder: size - 1 }
+    check(chain.refusal([0]) == expected, "the last object's slot is refused")
+  })
+
+  timed("a collection of every object", () => {
+    everything = List.filled_by(size, object => some(object))
+    retain_collection(edit chain.table, everything)
+    check(chain.refusal(everything + [-1]) is not none, "its last slot is refused")
+    check(chain.release(everything) == 0, "every object is kept")
+  })
+
+  check(chain.table.all(header => header == Header(7)), "every count is still 1")
+
+  chain.links.truncate(size - 1)
+  timed("freeing the chain", () => check(chain.release([0]) == size, "every object is freed"))
+  check(chain.room == List.filled_by(size, object => object), "they're listed in order")
+  check(chain.table.all(header => header.word == 0x0000_0007_0000_0000), "every count is 0")
+}
