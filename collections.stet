@@ -78,28 +78,66 @@ pub fn release_collection(
   slots_of: SlotsOf,
   edit room: [Int],
 ) -> Size fails Refusal {
+  spec before = old table
+
+  claim if fails { table == before }
+  claim if succeeds {
+    result <= room.size and lists_the_freed(room[..result], table, before)
+  }
+
+  claim if succeeds {
+    has_released(table, before, slots + held_by(room[..result], slots_of))
+  }
+
+  claim if fails refusal {
+    if refusal.problem is :no_room(_) { room.size < table.size }
+  }
+
   claim never allocates
   claim never frees
 
   // The list doubles as the queue. Turn 0 is the collection's, and each listed object then has one.
   var listed: Size = 0, turn: Size = 0
+  spec var visited: [Slot] = []
   while turn <= listed {
+    invariant listed <= room.size and turn <= listed + 1
+    invariant visited == if turn == 0 { [] } else { slots + held_by(room[..turn - 1], slots_of) }
+    invariant has_released(table, before, visited)
+    invariant lists_the_freed(room[..listed], table, before)
+    decreases room.size + 1 - turn
+
     holder = if turn == 0 { none } else { room[turn - 1] }
     held = if holder is some(object) { slots_of(object) } else { slots }
+    spec holders = room[..turn]
     for position, slot in held {
+      invariant turn <= listed <= room.size and room[..turn] == holders
+      invariant has_released(table, before, visited + held[..position])
+      invariant lists_the_freed(room[..listed], table, before)
+
       object = slot else continue
       release_slot(edit table, object, edit room, edit listed) catch obstacle {
+        proof if obstacle is :no_room { list_is_short_of(object, room[..listed], table, before) }
+
         // A release never saturates a count, so a retain undoes it exactly.
         retain_slots(edit table, held[..position])
+        prove has_released(table, before, visited)
         if turn > 0 {
-          for earlier in reverse room[..turn - 1] { retain_slots(edit table, slots_of(earlier)) }
+          prove room[..turn - 1] == holders[..turn - 1]
+          for at, earlier in reverse room[..turn - 1] {
+            invariant has_released(table, before, slots + held_by(room[..at], slots_of))
+
+            retain_slots(edit table, slots_of(earlier))
+          }
+
           retain_slots(edit table, slots)
         }
 
+        prove table == before
         fail Refusal { problem: obstacle.problem(object, table), position, holder }
       }
     }
 
+    spec visited = visited + held
     turn += 1
   }
 
@@ -113,6 +151,8 @@ type Obstacle = not_in_table | at_zero | no_room
 // nothing.
 fn release_slot(edit table: [Header], object: Int, edit room: [Int], edit listed: Size)
     fails Obstacle {
+  proved require listed <= room.size
+
   var header = table.get(object) else fail :not_in_table
   verdict = header.release() catch _ { fail :at_zero }
   if verdict is :free {
@@ -126,6 +166,8 @@ fn release_slot(edit table: [Header], object: Int, edit room: [Int], edit listed
 
 // `table` is as it was before the call.
 fn Obstacle.problem(self, object: Int, table: [Header]) -> Problem {
+  proved require if self is :at_zero { 0 <= object < table.size }
+
   match self {
     :not_in_table => :not_in_table(object)
     :no_room => :no_room(object)
@@ -171,4 +213,43 @@ spec fn has_gained(header: Header, before: Header, n: Int) -> Bool {
   header.tag() == before.tag()
     and header.count() == min(before.count() + n, max_count)
     and header.is_saturated() == (header.count() == max_count)
+}
+
+// Whether a header is the one from before, with n fewer references.
+spec fn has_lost(header: Header, before: Header, n: Int) -> Bool {
+  if before.is_saturated() { return header == before }
+  header.tag() == before.tag()
+    and header.count() == before.count() - n
+    and not header.is_saturated()
+}
+
+// Whether the table is the one from before, less a reference for each of the slots.
+spec fn has_released(table: [Header], before: [Header], slots: [Slot]) -> Bool {
+  table.size == before.size and are_in_table(slots, table.size) and every object in 0..table.size {
+    has_lost(table[object], before[object], uses_of(object, slots))
+  }
+}
+
+// Whether the list has each object that lost its last reference once, and nothing else.
+spec fn lists_the_freed(list: [Int], table: [Header], before: [Header]) -> Bool {
+  table.size == before.size
+    and list.all_distinct(object => object)
+    and (every object in list { 0 <= object < table.size })
+    and every object in 0..table.size {
+      list.has(object) == (before[object].count() > 0 and table[object].count() == 0)
+    }
+}
+
+// All the slots of these objects, in order.
+spec fn held_by(objects: [Int], slots_of: SlotsOf) -> [Slot] {
+  last = objects.last() else return []
+  held_by(objects[..objects.size - 1], slots_of) + slots_of(last)
+}
+
+// While an object still has a reference, the list is shorter than the table.
+proof fn list_is_short_of(object: Int, list: [Int], table: [Header], before: [Header]) {
+  require lists_the_freed(list, table, before), 0 <= object < table.size, table[object].count() > 0
+  claim list.size < table.size
+
+  pigeonhole_in_range(list + [object], each => each, 0, table.size)
 }

@@ -6,16 +6,15 @@ import refcount { Header, Refusal, Slot, release_collection, retain_collection }
 const size = 10_000_000
 const calls = 1_000_000
 
-// Each object holds one of the links, and the last holds nothing if the links stop short of it.
 type Chain { table: List<Header>, links: List<Slot>, room: List<Int> }
 
+// Each object holds one of the links, or nothing if the links stop short of it.
+fn link_of(object: Int, links: [Slot]) -> [Slot] {
+  if 0 <= object < links.size { links[object..object + 1] } else { [] }
+}
+
 fn Chain.release(edit self, slots: [Slot]) -> Size fails Refusal {
-  release_collection(
-    edit @table,
-    slots,
-    object => @links[object..min(object + 1, @links.size)],
-    edit @room,
-  )
+  release_collection(edit @table, slots, object => link_of(object, @links), edit @room)
 }
 
 fn Chain.refusal(edit self, slots: [Slot]) -> Refusal? {
