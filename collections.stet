@@ -41,6 +41,7 @@ pub fn retain_collection(edit table: [Header], slots: [Slot]) fails Refusal {
 
   claim same as retain_collection_singly
   claim fails == not are_in_table(slots, table.size)
+  claim keeps_tags_and_immortals(table, before)
   claim if fails { table == before }
   claim if succeeds {
     every object in 0..table.size {
@@ -77,9 +78,11 @@ pub fn release_collection(
   slots: [Slot],
   slots_of: SlotsOf,
   edit room: [Int],
-) -> Size fails Refusal {
+) -> Int fails Refusal {
   spec before = old table
 
+  claim same as release_collection_singly
+  claim keeps_tags_and_immortals(table, before)
   claim if fails { table == before }
   claim if succeeds {
     result <= room.size and lists_the_freed(room[..result], table, before)
@@ -104,15 +107,24 @@ pub fn release_collection(
     invariant visited == if turn == 0 { [] } else { slots + held_by(room[..turn - 1], slots_of) }
     invariant has_released(table, before, visited)
     invariant lists_the_freed(room[..listed], table, before)
+    invariant release_collection_singly.reaches(turn)
+    invariant listed == release_collection_singly.after(turn).listed
+    invariant turn == release_collection_singly.after(turn).turn
+    invariant room == release_collection_singly.after(turn).room
+    invariant table == release_collection_singly.after(turn).trial
     decreases room.size + 1 - turn
 
     holder = if turn == 0 { none } else { room[turn - 1] }
     held = if holder is some(object) { slots_of(object) } else { slots }
     spec holders = room[..turn]
     for position, slot in held {
-      invariant turn <= listed <= room.size and room[..turn] == holders
+      invariant turn <= listed <= room.size
+      invariant room[..turn] == holders
       invariant has_released(table, before, visited + held[..position])
       invariant lists_the_freed(room[..listed], table, before)
+      invariant table == release_collection_singly.after(turn, position).trial
+      invariant room == release_collection_singly.after(turn, position).room
+      invariant listed == release_collection_singly.after(turn, position).listed
 
       object = slot else continue
       release_slot(edit table, object, edit room, edit listed) catch obstacle {
@@ -151,7 +163,8 @@ type Obstacle = not_in_table | at_zero | no_room
 // nothing.
 fn release_slot(edit table: [Header], object: Int, edit room: [Int], edit listed: Size)
     fails Obstacle {
-  proved require listed <= room.size
+  require listed <= room.size
+  claim old listed <= listed <= room.size
 
   var header = table.get(object) else fail :not_in_table
   verdict = header.release() catch _ { fail :at_zero }
@@ -193,6 +206,12 @@ fn retain_slots(edit table: [Header], slots: [Slot]) {
     }
 
     if slot is some(object) { table[object].retain() }
+  }
+}
+
+spec fn keeps_tags_and_immortals(table: [Header], before: [Header]) -> Bool {
+  table.size == before.size and every object, header in before {
+    table[object].tag() == header.tag() and (not header.is_saturated() or table[object] == header)
   }
 }
 

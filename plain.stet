@@ -42,3 +42,46 @@ fn retain_collection_singly(edit table: [Header], slots: [Slot]) fails Refusal {
 
   table.copy_from(trial)
 }
+
+// Turn 0 releases the collection's own slots, and each later turn those of the next listed object.
+fn release_collection_singly(
+  edit table: [Header],
+  slots: [Slot],
+  slots_of: SlotsOf,
+  edit room: [Int],
+) -> Int fails Refusal {
+  claim never panics
+  claim terminates
+
+  var trial = copy table, listed: Size = 0, turn: Size = 0
+  while turn <= listed {
+    invariant listed <= room.size and trial.size == table.size
+    decreases room.size + 1 - turn
+
+    holder = if turn == 0 { none } else { room[turn - 1] }
+    held = if holder is some(object) { slots_of(object) } else { slots }
+    for position, slot in held {
+      object = slot else continue
+      if not (0 <= object < table.size) {
+        fail Refusal { problem: :not_in_table(object), position, holder }
+      }
+
+      verdict = trial[object].release() catch _ {
+        count = table[object].count()
+        problem = Problem.underflow(object, Underflow { count, requested: count + 1 })
+        fail Refusal { problem, position, holder }
+      }
+
+      if verdict is :free {
+        if listed == room.size { fail Refusal { problem: :no_room(object), position, holder } }
+        room[listed] = object
+        listed += 1
+      }
+    }
+
+    turn += 1
+  }
+
+  table.copy_from(trial)
+  listed
+}

@@ -13,7 +13,7 @@ fn link_of(object: Int, links: [Slot]) -> [Slot] {
   if 0 <= object < links.size { links[object..object + 1] } else { [] }
 }
 
-fn Chain.release(edit self, slots: [Slot]) -> Size fails Refusal {
+fn Chain.release(edit self, slots: [Slot]) -> Int fails Refusal {
   release_collection(edit @table, slots, object => link_of(object, @links), edit @room)
 }
 
