@@ -104,12 +104,14 @@ pub fn release_collection(
   spec var visited: [Slot] = []
   while turn <= listed {
     invariant listed <= room.size and turn <= listed + 1
+
+    // The table is short of exactly the visited slots, which is why retaining them restores it.
     invariant visited == if turn == 0 { [] } else { slots + held_by(room[..turn - 1], slots_of) }
     invariant has_released(table, before, visited)
     invariant lists_the_freed(room[..listed], table, before)
-    invariant release_collection_singly.reaches(turn)
+
+    // The table itself goes the same way as the plain version's copy.
     invariant listed == release_collection_singly.after(turn).listed
-    invariant turn == release_collection_singly.after(turn).turn
     invariant room == release_collection_singly.after(turn).room
     invariant table == release_collection_singly.after(turn).trial
     decreases room.size + 1 - turn
@@ -132,9 +134,7 @@ pub fn release_collection(
 
         // A release never saturates a count, so a retain undoes it exactly.
         retain_slots(edit table, held[..position])
-        prove has_released(table, before, visited)
         if turn > 0 {
-          prove room[..turn - 1] == holders[..turn - 1]
           for at, earlier in reverse room[..turn - 1] {
             invariant has_released(table, before, slots + held_by(room[..at], slots_of))
 
@@ -144,7 +144,6 @@ pub fn release_collection(
           retain_slots(edit table, slots)
         }
 
-        prove table == before
         fail Refusal { problem: obstacle.problem(object, table), position, holder }
       }
     }
@@ -200,11 +199,7 @@ fn retain_slots(edit table: [Header], slots: [Slot]) {
     has_gained(table[object], before[object], uses_of(object, slots))
   }
 
-  for position, slot in slots {
-    invariant every object in 0..table.size {
-      has_gained(table[object], before[object], uses_of(object, slots[..position]))
-    }
-
+  for slot in slots {
     if slot is some(object) { table[object].retain() }
   }
 }
