@@ -34,6 +34,63 @@ Each call takes constant time, which was 1 to 2 ns for a header in the cache (be
 header is a plain value and isn't atomic, so edit it where it's stored, and from one thread at a time.
 demo/main.stet is a longer example. Build it with `stet build demo/main.stet -o tmp/demo`.
 
+## Collections
+Two calls retain or release a whole collection, against the runtime's table of headers. A collection
+is a slice of `Slot`s, each either none or the number of an object in the table.
+
+```stet
+import runtime/refcount { Header, Slot, release_collection, retain_collection }
+
+fn main() {
+  // An array holds objects 0 and 2. Object 0 is an inner array, which holds object 1 twice.
+  array: List<Slot> = [0, none, 2]
+  holdings: List<List<Slot>> = [[1, 1], [], []]
+  var table = [Header(5), Header(3), Header(3)]
+  table[1].retain()
+  var room = List.filled(table.size, 0)
+
+  // The array is copied, and then the copy and the original are each dropped.
+  retain_collection(edit table, array)
+  for name in ["copy", "original"] {
+    listed = release_collection(edit table, array, object => holdings[object], edit room)
+    Console.print("dropping the {name} frees {room[..listed]}")
+  }
+
+  // A runtime with a bug drops it again.
+  _ = release_collection(edit table, array, object => holdings[object], edit room) catch refusal {
+    Console.print("{refusal}")
+  }
+}
+```
+
+```text
+dropping the copy frees []
+dropping the original frees [0, 2, 1]
+refused at position 0 of the collection: object 0 has a count of 0, and 1 was asked
+```
+
+| Call | What it does |
+|-|-|
+| `retain_collection(table, slots)` | Adds a reference to the object in each slot, and none to what those objects hold. |
+| `release_collection(table, slots, slots_of, room)` | Removes a reference from the object in each slot. An object that loses its last joins a list at the start of `room`, and its own slots, which `slots_of` lends, are released in their turn. Returns the list's size, so free the objects in `room[..result]`. |
+
+Room for as many objects as the table has is always enough. `slots_of` is only asked about listed
+objects, and again if the call has to be undone. It mustn't panic, since that would leave the release
+half done. Cycles aren't collected.
+
+A call that's refused changes no header, and leaves nothing to free. It fails with a `Refusal` for the
+first slot that has a problem. That has the slot's `position`, its `holder` (none for the collection's
+own slots) and the `problem`:
+
+| Problem | What it means |
+|-|-|
+| `:not_in_table(number)` | The table has no such object. |
+| `:underflow(object, Underflow)` | The object had `count` references before the call, and `requested` were asked of it, this slot included. |
+| `:no_room(object)` | The object has to be freed, and the list is full. |
+
+A call takes time in proportion to the slots that it visits, even if it's refused, and doesn't
+recurse. Freeing a chain of ten million objects took about 0.1 s (test/large_table.stet).
+
 ## What's proved
 For every header, and every n of 0 or more:
 - No retain or release changes the tag.
@@ -53,7 +110,19 @@ For every header, and every n of 0 or more:
 - The calls never panic, and retains and releases never allocate or free memory. The compiler checks
   the heap rule in this package's native build, and not for JavaScript.
 
-The proofs stop at the header. They don't show that a runtime makes one call for each reference that
+For every table, collection and room, and any `slots_of` that returns:
+- A call on a collection leaves the same headers, and gives the same list or refusal, as single
+  retains or releases on a copy of the table (plain.stet).
+- A refused call leaves every header as it was. No call changes a tag or an immortal header.
+- A retain is refused exactly when a number isn't in the table. Otherwise each mortal object gains a
+  reference for each slot that has it, until it saturates.
+- An accepted release takes a reference from each mortal object for each slot that has it, in the
+  collection or in a listed object. It lists exactly the objects whose count fell to zero, each once.
+- A release never runs out of room if it has as much as the table.
+- Neither call panics, runs forever, or allocates or frees memory. That leaves out what your
+  `slots_of` does. The compiler checks a release's heap rule with the one in test/large_table.stet.
+
+The proofs stop at the headers. They don't show that a runtime makes one call for each reference that
 it gains or drops, acts on `:free`, keeps to one thread at a time, or never overwrites a header with
 another. Nor do they stop a retain after `:free`. That revives the object, so its next last release
 says `:free` a second time.
@@ -61,7 +130,8 @@ says `:free` a second time.
 A negative n is stopped in the caller, and it's proved that no other n is. Where the compiler can't
 rule one out, it's checked at run time, and panics.
 
-The wording of an `Underflow`'s message, and the numbers as they're printed in it, are only tested.
-So is constant time, by bulk calls that would take hours if they went one reference at a time. Tests
-also compare runs of calls with an independent model, and walk a count from 1 to the top and from
-just below it down to 0.
+The wording of an `Underflow`'s or a `Refusal`'s message, and the numbers as they're printed in it,
+are only tested. So is constant time, by bulk calls that would take hours if they went one reference
+at a time, and so are a collection's time and stack, on ten million objects, and which objects
+`slots_of` is asked about. Tests also compare runs of calls with independent models, walk a count from
+1 to the top and from just below it down to 0, and run the example under Collections.
