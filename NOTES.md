@@ -1,7 +1,14 @@
 # Notes
 
 ## Open questions
-None.
+The ticket for replacing a slot's value doesn't say what happens when the release of the old value
+reaches the new object, as in `x = x` or `x = x.next`. Rules 13 to 15 are my answer. They differ from
+a retain followed by a release in two cases, which the owner may want to confirm:
+- Should a replacement be refused if it asks the new object for more references than it had before the
+  call, as in replacing 0 with 0 at a count of 0? It is. A retain that came first would hide the
+  missing reference, and the object that's being stored would be listed to free.
+- Should a new object that's one below the top saturate if the same call also takes a reference from
+  it? It doesn't, since it never has that many references, and saturating would leak it.
 
 ## Rules that must always hold
 1. Counting references never changes an object's tag.
@@ -15,10 +22,10 @@ None.
    for.
 6. A release says to free an object exactly when it removed the last reference.
 7. Retaining and releasing never touch the heap. A call on a header takes constant time. A call on a
-   collection takes time in proportion to the slots that it visits, even if it's refused, and needs
-   no more stack for deeper nesting.
-8. A retain at a count of 0 is accepted and revives the object, in a collection too. Its next last
-   release says to free it again.
+   collection, or a replacement, takes time in proportion to the slots that it visits, even if it's
+   refused, and needs no more stack for deeper nesting.
+8. A retain at a count of 0 is accepted and revives the object, in a collection or as a slot's new
+   value too. Its next last release says to free it again.
 9. Retaining a collection leaves the same headers as a single retain for each slot that isn't empty.
    It adds nothing to what those objects hold.
 10. Releasing a collection leaves the same headers as a single release for each slot that isn't
@@ -29,6 +36,13 @@ None.
 12. A call on a collection is refused at the first slot whose number isn't in the table, whose release
     would go below zero, or whose object has to be freed when the list is full. The refusal says
     which, and where the slot is. Every header is then as it was, and there's nothing to free.
+13. Replacing a slot's value releases the old value as a collection of that one slot, by rules 10 and
+    11, and then retains the new object, but not what it holds. An empty value loses or gains nothing.
+14. A replacement never frees its new object, even if the release takes every reference that it had.
+    That object stays, so it needs no room, and its slots aren't looked at.
+15. A replacement is refused if its new value isn't in the table, and otherwise by rule 12, with the
+    counts from before the call. The refusal says whether it's at the old value, the new value or a
+    position of an object that was being freed. Every header is then as it was, the new object's too.
 
 ## Other rules
 - Adding or removing 0 references changes nothing, and never says to free, even at a count of 0.
