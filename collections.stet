@@ -85,7 +85,7 @@ pub fn release_collection(
   claim keeps_tags_and_immortals(table, before)
   claim if fails { table == before }
   claim if succeeds {
-    result <= room.size and lists_the_freed(room[..result], table, before)
+    result <= room.size and lists_the_freed(room[..result], table, before, none)
   }
 
   claim if succeeds {
@@ -99,6 +99,35 @@ pub fn release_collection(
   claim never allocates
   claim never frees
 
+  release_sparing(edit table, slots, none, slots_of, edit room)
+}
+
+// Releases a collection, but doesn't list the `spared` object or look at its slots, even if its
+// count falls to zero. The caller is about to give that object another reference.
+inline fn release_sparing(
+  edit table: [Header],
+  slots: [Slot],
+  spared: Slot,
+  slots_of: SlotsOf,
+  edit room: [Int],
+) -> Int fails Refusal {
+  spec before = old table
+
+  claim same as release_sparing_singly
+  claim keeps_tags_and_immortals(table, before)
+  claim if fails { table == before }
+  claim if succeeds {
+    0 <= result <= room.size and lists_the_freed(room[..result], table, before, spared)
+  }
+
+  claim if succeeds {
+    has_released(table, before, slots + held_by(room[..result], slots_of))
+  }
+
+  claim if fails refusal {
+    if refusal.problem is :no_room(_) { room.size < table.size }
+  }
+
   // The list doubles as the queue. Turn 0 is the collection's, and each listed object then has one.
   var listed: Size = 0, turn: Size = 0
   spec var visited: [Slot] = []
@@ -108,12 +137,12 @@ pub fn release_collection(
     // The table is short of exactly the visited slots, which is why retaining them restores it.
     invariant visited == if turn == 0 { [] } else { slots + held_by(room[..turn - 1], slots_of) }
     invariant has_released(table, before, visited)
-    invariant lists_the_freed(room[..listed], table, before)
+    invariant lists_the_freed(room[..listed], table, before, spared)
 
     // The table itself goes the same way as the plain version's copy.
-    invariant listed == release_collection_singly.after(turn).listed
-    invariant room == release_collection_singly.after(turn).room
-    invariant table == release_collection_singly.after(turn).trial
+    invariant listed == release_sparing_singly.after(turn).listed
+    invariant room == release_sparing_singly.after(turn).room
+    invariant table == release_sparing_singly.after(turn).trial
     decreases room.size + 1 - turn
 
     holder = if turn == 0 { none } else { room[turn - 1] }
@@ -123,14 +152,16 @@ pub fn release_collection(
       invariant turn <= listed <= room.size
       invariant room[..turn] == holders
       invariant has_released(table, before, visited + held[..position])
-      invariant lists_the_freed(room[..listed], table, before)
-      invariant table == release_collection_singly.after(turn, position).trial
-      invariant room == release_collection_singly.after(turn, position).room
-      invariant listed == release_collection_singly.after(turn, position).listed
+      invariant lists_the_freed(room[..listed], table, before, spared)
+      invariant table == release_sparing_singly.after(turn, position).trial
+      invariant room == release_sparing_singly.after(turn, position).room
+      invariant listed == release_sparing_singly.after(turn, position).listed
 
       object = slot else continue
-      release_slot(edit table, object, edit room, edit listed) catch obstacle {
-        proof if obstacle is :no_room { list_is_short_of(object, room[..listed], table, before) }
+      release_slot(edit table, object, spared, edit room, edit listed) catch obstacle {
+        proof if obstacle is :no_room {
+          list_is_short_of(object, room[..listed], table, before, spared)
+        }
 
         // A release never saturates a count, so a retain undoes it exactly.
         retain_slots(edit table, held[..position])
@@ -158,16 +189,21 @@ pub fn release_collection(
 // A Problem without its numbers, since an object's count isn't known until the call is undone.
 type Obstacle = not_in_table | at_zero | no_room
 
-// Removes one reference, and lists the object if that was its last. If it fails, it changes
-// nothing.
-fn release_slot(edit table: [Header], object: Int, edit room: [Int], edit listed: Size)
-    fails Obstacle {
+// Removes one reference, and lists the object if that was its last and it isn't spared. If it
+// fails, it changes nothing.
+fn release_slot(
+  edit table: [Header],
+  object: Int,
+  spared: Slot,
+  edit room: [Int],
+  edit listed: Size,
+) fails Obstacle {
   require listed <= room.size
   claim old listed <= listed <= room.size
 
   var header = table.get(object) else fail :not_in_table
   verdict = header.release() catch _ { fail :at_zero }
-  if verdict is :free {
+  if verdict is :free and spared != object {
     if listed == room.size { fail :no_room }
     room[listed] = object
     listed += 1
@@ -244,13 +280,15 @@ spec fn has_released(table: [Header], before: [Header], slots: [Slot]) -> Bool {
   }
 }
 
-// Whether the list has each object that lost its last reference once, and nothing else.
-spec fn lists_the_freed(list: [Int], table: [Header], before: [Header]) -> Bool {
+// Whether the list has each object that lost its last reference once, unless it's spared, and
+// nothing else.
+spec fn lists_the_freed(list: [Int], table: [Header], before: [Header], spared: Slot) -> Bool {
   table.size == before.size
     and list.all_distinct(object => object)
     and (every object in list { 0 <= object < table.size })
     and every object in 0..table.size {
-      list.has(object) == (before[object].count() > 0 and table[object].count() == 0)
+      list.has(object)
+        == (spared != object and before[object].count() > 0 and table[object].count() == 0)
     }
 }
 
@@ -261,8 +299,15 @@ spec fn held_by(objects: [Int], slots_of: SlotsOf) -> [Slot] {
 }
 
 // While an object still has a reference, the list is shorter than the table.
-proof fn list_is_short_of(object: Int, list: [Int], table: [Header], before: [Header]) {
-  require lists_the_freed(list, table, before), 0 <= object < table.size, table[object].count() > 0
+proof fn list_is_short_of(
+  object: Int,
+  list: [Int],
+  table: [Header],
+  before: [Header],
+  spared: Slot,
+) {
+  require lists_the_freed(list, table, before, spared)
+  require 0 <= object < table.size, table[object].count() > 0
   claim list.size < table.size
 
   pigeonhole_in_range(list + [object], each => each, 0, table.size)

@@ -43,10 +43,24 @@ fn retain_collection_singly(edit table: [Header], slots: [Slot]) fails Refusal {
   table.copy_from(trial)
 }
 
-// Turn 0 releases the collection's own slots, and each later turn those of the next listed object.
 fn release_collection_singly(
   edit table: [Header],
   slots: [Slot],
+  slots_of: SlotsOf,
+  edit room: [Int],
+) -> Int fails Refusal {
+  claim never panics
+  claim terminates
+
+  release_sparing_singly(edit table, slots, none, slots_of, edit room)
+}
+
+// Turn 0 releases the collection's own slots, and each later turn those of the next listed object.
+// The spared object is never listed.
+fn release_sparing_singly(
+  edit table: [Header],
+  slots: [Slot],
+  spared: Slot,
   slots_of: SlotsOf,
   edit room: [Int],
 ) -> Int fails Refusal {
@@ -72,7 +86,7 @@ fn release_collection_singly(
         fail Refusal { problem, position, holder }
       }
 
-      if verdict is :free {
+      if verdict is :free and spared != object {
         if listed == room.size { fail Refusal { problem: :no_room(object), position, holder } }
         room[listed] = object
         listed += 1
