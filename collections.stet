@@ -21,16 +21,18 @@ pub data Refusal { problem: Problem, position: Size, holder: Int? }
 Refusal is Shown {
   fn text(self) -> Text {
     owner = if @holder is some(object) { "object {object}" } else { "the collection" }
-    reason = match @problem {
-      :not_in_table(number) => "{number} isn't in the table"
-      :underflow(object, Underflow { count, requested }) => {
-        verb = if requested == 1 { "was" } else { "were" }
-        "object {object} has a count of {count}, and {requested} {verb} asked"
-      }
-      :no_room(object) => "there's no room for object {object}"
-    }
+    "refused at position {@position} of {owner}: {@problem.reason()}"
+  }
+}
 
-    "refused at position {@position} of {owner}: {reason}"
+fn Problem.reason(self) -> Text {
+  match self {
+    :not_in_table(number) => "{number} isn't in the table"
+    :underflow(object, Underflow { count, requested }) => {
+      verb = if requested == 1 { "was" } else { "were" }
+      "object {object} has a count of {count}, and {requested} {verb} asked"
+    }
+    :no_room(object) => "there's no room for object {object}"
   }
 }
 

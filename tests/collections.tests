@@ -1,11 +1,5 @@
-import refcount { Header, Problem, Refusal, Slot, Underflow, release_collection, retain_collection }
-
-fn header_of(word: u64) -> Header { Header.from_word(word) else panic("not a header") }
-
-// The objects have these counts, and the tags 7, 8, 9 and so on.
-fn table_of(counts: [Int]) -> List<Header> {
-  List.filled_by(counts.size, i => header_of((u64(7 + i) << 32) | u64(counts[i])))
-}
+import refcount { Header, Refusal, Slot, release_collection, retain_collection }
+import ./tables { header_of, only_slots_of, table_of, underflow }
 
 // Returns the objects to free. An object past the end of `holdings` holds nothing, and unless
 // `room_size` is given, there's room for the whole table.
@@ -18,10 +12,6 @@ fn release(
   var room = List.filled(room_size else table.size, -1)
   listed = release_collection(edit table, slots, object => holdings.get(object) else [], edit room)
   copy room[..listed]
-}
-
-fn underflow(object: Int, count: Int, requested: Int) -> Problem {
-  :underflow(object, Underflow { count, requested })
 }
 
 test "a retain adds a reference for each slot that isn't empty" {
@@ -141,11 +131,6 @@ test "undoing a release doesn't saturate a count that was just below the top" {
   }
 
   expect table == table_of([2_147_483_646])
-}
-
-fn only_slots_of(expected: Int, object: Int, slots: [Slot]) -> [Slot] {
-  if object != expected { panic("looked at the slots of object {object}") }
-  slots
 }
 
 test "the slots of an object that stays are never looked at" {

@@ -1,0 +1,104 @@
+import refcount { Header, ReplaceRefusal, Slot, replace_slot }
+import ./tables { header_of, table_of, underflow }
+
+// Returns the objects to free. An object past the end of `holdings` holds nothing, and unless
+// `room_size` is given, there's room for the whole table.
+fn assign(
+  edit table: [Header],
+  old_value: Slot,
+  new_value: Slot,
+  holdings: [List<Slot>] = [],
+  room_size: Int? = none,
+) -> List<Int> fails ReplaceRefusal {
+  var room = List.filled(room_size else table.size, -1)
+  listed = replace_slot(
+    edit table,
+    old_value,
+    new_value,
+    object => holdings.get(object) else [],
+    edit room,
+  )
+  copy room[..listed]
+}
+
+test "a replacement moves a reference from the old object to the new one" {
+  var table = table_of([2, 1])
+  expect assign(edit table, 0, 1) == []
+  expect table == table_of([1, 2])
+  expect assign(edit table, 0, 1) == [0]
+  expect table == table_of([0, 3])
+  expect table.map(header => header.tag()) == [7, 8]
+}
+
+test "an empty value loses or gains nothing" {
+  var table = table_of([1, 1])
+  expect assign(edit table, none, 1) == []
+  expect table == table_of([1, 2])
+  expect assign(edit table, 0, none) == [0]
+  expect table == table_of([0, 2])
+  expect assign(edit table, none, none) == []
+  expect table == table_of([0, 2])
+
+  var empty = table_of([])
+  expect assign(edit empty, none, none, room_size: 0) == []
+}
+
+test "a replacement needs room for each object that it frees" {
+  var table = table_of([1, 1, 2, 1, 1])
+  holdings: List<List<Slot>> = [[1, none, 2], [3], [], [], [99]]
+  expect assign(edit table, 0, 4, holdings, room_size: 0) fails ReplaceRefusal {
+    problem: :no_room(0),
+    site: :old_value,
+  }
+
+  expect assign(edit table, 0, 4, holdings, room_size: 2) fails ReplaceRefusal {
+    problem: :no_room(3),
+    site: :held(1, 0),
+  }
+
+  expect table == table_of([1, 1, 2, 1, 1])
+
+  expect assign(edit table, 0, 4, holdings, room_size: 3) == [0, 1, 3]
+  expect table == table_of([0, 0, 1, 0, 2])
+}
+
+test "a refusal says which value has the problem, and the new value comes first" {
+  (old_value, new_value, refusal) = each(
+    (0, 1, ReplaceRefusal { problem: underflow(0, 0, 1), site: :old_value }),
+    (9, 1, ReplaceRefusal { problem: :not_in_table(9), site: :old_value }),
+    (1, 9, ReplaceRefusal { problem: :not_in_table(9), site: :new_value }),
+    (0, -1, ReplaceRefusal { problem: :not_in_table(-1), site: :new_value }),
+    (2, 2, ReplaceRefusal { problem: :not_in_table(2), site: :new_value }),
+  )
+
+  var table = table_of([0, 1]), actual: ReplaceRefusal? = none
+  _ = assign(edit table, old_value, new_value) catch error { actual = error }
+  expect actual == refusal
+  expect table == table_of([0, 1])
+}
+
+test "an immortal old object stays as it was, and a new one can saturate" {
+  immortal = header_of(0x0000_0007_8000_0001)
+  var table = [immortal, Header(8), header_of(0x0000_0009_7fff_fffe)]
+  expect assign(edit table, 0, 2, [[1]]) == []
+  expect table == [immortal, Header(8), header_of(0x0000_0009_ffff_ffff)]
+}
+
+test "a replacement's refusal prints all of its facts" {
+  (refusal, sentence) = each(
+    (
+      ReplaceRefusal { problem: underflow(0, 0, 1), site: :old_value },
+      "refused at the old value: object 0 has a count of 0, and 1 was asked",
+    ),
+    (
+      ReplaceRefusal { problem: :not_in_table(-1), site: :new_value },
+      "refused at the new value: -1 isn't in the table",
+    ),
+    (
+      ReplaceRefusal { problem: :no_room(3), site: :held(1, 0) },
+      "refused at position 0 of object 1: there's no room for object 3",
+    ),
+  )
+
+  expect "{refusal}" == sentence
+}
