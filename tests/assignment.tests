@@ -1,5 +1,5 @@
-import refcount { Header, ReplaceRefusal, Slot, replace_slot }
-import ./tables { header_of, table_of, underflow }
+import refcount { Header, ReplaceRefusal, Slot, max_count, replace_slot }
+import ./tables { header_of, only_slots_of, table_of, underflow }
 
 // Returns the objects to free. An object past the end of `holdings` holds nothing, and unless
 // `room_size` is given, there's room for the whole table.
@@ -82,6 +82,61 @@ test "an immortal old object stays as it was, and a new one can saturate" {
   var table = [immortal, Header(8), header_of(0x0000_0009_7fff_fffe)]
   expect assign(edit table, 0, 2, [[1]]) == []
   expect table == [immortal, Header(8), header_of(0x0000_0009_ffff_ffff)]
+}
+
+test "replacing an object with itself changes nothing, and needs no room" {
+  count = each(1, 2, max_count - 1)
+  var table = table_of([count, 1])
+  expect assign(edit table, 0, 0, [[1]], room_size: 0) == []
+  expect table == table_of([count, 1])
+}
+
+test "a new object that only the old one held is kept, and its slots aren't looked at" {
+  var table = table_of([1, 1]), room = [-1]
+  held: List<Slot> = [1]
+  expect replace_slot(edit table, 0, 1, object => only_slots_of(0, object, held), edit room) == 1
+  expect room == [0] and table == table_of([0, 1])
+}
+
+test "a new object that also loses a reference doesn't saturate" {
+  var table = table_of([1, max_count - 1])
+  expect assign(edit table, 0, 1, [[1]]) == [0]
+  expect table == table_of([0, max_count - 1])
+}
+
+test "a refused replacement neither saturates nor revives its new object" {
+  count = each(0, max_count - 1)
+  var table = table_of([1, count])
+  expect assign(edit table, 0, 1, [[none, 9]]) fails ReplaceRefusal {
+    problem: :not_in_table(9),
+    site: :held(0, 1),
+  }
+
+  expect table == table_of([1, count])
+}
+
+test "a new object at zero is revived, and what it holds gains nothing" {
+  var table = table_of([0, 1])
+  expect assign(edit table, none, 0, [[1]]) == []
+  expect table == table_of([1, 1])
+}
+
+test "the new reference doesn't make up for one that the object never had" {
+  var table = table_of([0])
+  expect assign(edit table, 0, 0) fails ReplaceRefusal {
+    problem: underflow(0, 0, 1),
+    site: :old_value,
+  }
+
+  expect table == table_of([0])
+
+  table = table_of([1, 1])
+  expect assign(edit table, 0, 1, [[1, 1]]) fails ReplaceRefusal {
+    problem: underflow(1, 1, 2),
+    site: :held(0, 1),
+  }
+
+  expect table == table_of([1, 1])
 }
 
 test "a replacement's refusal prints all of its facts" {
