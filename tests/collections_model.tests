@@ -1,8 +1,11 @@
-// Compares the calls on collections with a model that's written from the rules' words. The model
-// works out a release from a queue of slots and a tally of what was asked, with no header to edit
-// and nothing to undo.
+// Compares the calls on collections, and replacements, with a model that's written from the rules'
+// words. The model works out a release from a queue of slots and a tally of what was asked, with no
+// header to edit and nothing to undo.
 
-import refcount { Header, Problem, Refusal, Slot, Underflow, release_collection, retain_collection }
+import refcount {
+  Header, Problem, Refusal, ReplaceRefusal, Slot, Underflow, release_collection, replace_slot,
+  retain_collection,
+}
 import sim
 
 const top = 2_147_483_647
@@ -31,8 +34,13 @@ fn model_retain(edit objects: List<Object>, slots: [Slot]) fails Refusal {
   objects = after
 }
 
-fn model_release(edit objects: List<Object>, slots: [Slot], room_size: Int) -> List<Int>
-    fails Refusal {
+// The `incoming` object is about to be stored in a slot, so it has one more reference to come.
+fn model_release(
+  edit objects: List<Object>,
+  slots: [Slot],
+  room_size: Int,
+  incoming: Slot = none,
+) -> List<Int> fails Refusal {
   var queue = Deque<(Slot, Size, Int?)>(), asked = List.filled(objects.size, 0), freed = List<Int>()
   for position, slot in slots { queue.push_back((slot, position, none)) }
   while queue.pop_front() is some((slot, position, holder)) {
@@ -48,7 +56,7 @@ fn model_release(edit objects: List<Object>, slots: [Slot], room_size: Int) -> L
       fail Refusal { problem, position, holder }
     }
 
-    if asked[number] == object.count {
+    if asked[number] == object.count + Int(incoming == number) {
       if freed.size == room_size { fail Refusal { problem: :no_room(number), position, holder } }
       freed.push(number)
       for at, held in object.slots { queue.push_back((held, at, number)) }
@@ -59,14 +67,37 @@ fn model_release(edit objects: List<Object>, slots: [Slot], room_size: Int) -> L
   freed
 }
 
+fn model_replace(
+  edit objects: List<Object>,
+  old_value: Slot,
+  new_value: Slot,
+  room_size: Int,
+) -> List<Int> fails ReplaceRefusal {
+  if new_value is some(number) and objects.get(number) is none {
+    fail ReplaceRefusal { problem: :not_in_table(number), site: :new_value }
+  }
+
+  freed = model_release(edit objects, [old_value], room_size, incoming: new_value) catch refusal {
+    holder = refusal.holder else fail ReplaceRefusal { problem: refusal.problem, site: :old_value }
+    fail ReplaceRefusal { problem: refusal.problem, site: :held(holder, refusal.position) }
+  }
+
+  model_retain(edit objects, [new_value]) catch _ { panic("the new value is in the table") }
+  freed
+}
+
 // Mostly an object, and now and then empty or just outside the table.
-fn any_slots(table_size: Int) -> List<Slot> {
-  List.filled_by(Sim.below(4), _ => match Sim.below(24) {
+fn any_slot(table_size: Int) -> Slot {
+  match Sim.below(24) {
     0 => -1
     1 => table_size
     2..=5 => none
     else => Sim.below(table_size)
-  })
+  }
+}
+
+fn any_slots(table_size: Int) -> List<Slot> {
+  List.filled_by(Sim.below(4), _ => any_slot(table_size))
 }
 
 // Most counts are the true number of references, so that a release often runs through several
@@ -119,6 +150,36 @@ fn check_release(edit table: [Header], edit objects: List<Object>, slots: [Slot]
   expect table == headers(objects)
 }
 
+fn check_replace(
+  edit table: [Header],
+  edit objects: List<Object>,
+  old_value: Slot,
+  new_value: Slot,
+  room_size: Int,
+) {
+  var expected: ReplaceRefusal? = none
+  var actual: ReplaceRefusal? = none
+  var room = List.filled(room_size, -1)
+  freed = model_replace(edit objects, old_value, new_value, room_size) catch refusal {
+    expected = refusal
+    []
+  }
+
+  listed = replace_slot(
+    edit table,
+    old_value,
+    new_value,
+    number => objects[number].slots,
+    edit room,
+  ) catch refusal {
+    actual = refusal
+    0
+  }
+
+  expect actual == expected and room[..listed] == freed
+  expect table == headers(objects)
+}
+
 type TableSize = Int where 1 <= it <= 8
 
 test "calls on any objects match the model" (size: TableSize) {
@@ -132,5 +193,16 @@ test "calls on any objects match the model" (size: TableSize) {
     others = any_slots(size)
     check_retain(edit table, edit objects, others)
     check_release(edit table, edit objects, others, size)
+  }
+}
+
+test "replacements on any objects match the model" (size: TableSize) {
+  for _ in 0..20 {
+    var objects = any_objects(size, [0])
+    var table = headers(objects)
+    new_value = any_slot(size)
+    check_replace(edit table, edit objects, 0, new_value, Sim.below(size + 1))
+    check_replace(edit table, edit objects, 0, new_value, size)
+    check_replace(edit table, edit objects, new_value, any_slot(size), size)
   }
 }
