@@ -1,12 +1,24 @@
-// Runs the calls on collections against a chain of ten million objects. A call that took time for
-// the whole table would need hours here, and one that recursed would run out of stack.
+// Runs the calls on collections, and replacements, against a chain of ten million objects. A call
+// that took time for the whole table would need hours here, and one that recursed would run out of
+// stack.
 
-import refcount { Header, Refusal, Slot, release_collection, retain_collection }
+import refcount {
+  Header, Refusal, ReplaceRefusal, Slot, release_collection, replace_slot, retain_collection,
+}
 
 const size = 10_000_000
 const calls = 1_000_000
 
 type Chain { table: List<Header>, links: List<Slot>, room: List<Int> }
+
+// The last object holds a number that isn't in the table.
+fn Chain.new() -> Chain {
+  Chain {
+    table: List.filled(size, Header(7)),
+    links: List.filled_by(size, object => some(object + 1)),
+    room: List.filled(size, -1),
+  }
+}
 
 // Each object holds one of the links, or nothing if the links stop short of it.
 fn link_of(object: Int, links: [Slot]) -> [Slot] {
@@ -22,6 +34,10 @@ fn Chain.refusal(edit self, slots: [Slot]) -> Refusal? {
   none
 }
 
+fn Chain.assign(edit self, old_value: Slot, new_value: Slot) -> Int fails ReplaceRefusal {
+  replace_slot(edit @table, old_value, new_value, object => link_of(object, @links), edit @room)
+}
+
 fn check(holds: Bool, rule: Str) {
   if not holds { panic("broken: {rule}") }
 }
@@ -34,12 +50,8 @@ fn timed<E>(job: Str, run: fn() fails E) fails E {
   check(elapsed < 10s, "{job} takes under 10 seconds")
 }
 
-fn main() {
-  var chain = Chain {
-    table: List.filled(size, Header(7)),
-    links: List.filled_by(size, object => some(object + 1)),
-    room: List.filled(size, -1),
-  }
+fn run_collections() {
+  var chain = Chain()
 
   timed("a million retains and releases", () => {
     for _ in 0..calls {
@@ -77,4 +89,56 @@ fn main() {
   timed("freeing the chain", () => check(chain.release([0]) == size, "every object is freed"))
   check(chain.room == List.filled_by(size, object => object), "they're listed in order")
   check(chain.table.all(header => header.word == 0x0000_0007_0000_0000), "every count is 0")
+}
+
+fn run_replacements() {
+  var chain = Chain()
+
+  timed("a million small refused replacements", () => {
+    var refused = 0
+    for _ in 0..calls {
+      _ = chain.assign(5, size) catch _ { refused += 1 }
+      _ = chain.assign(size - 3, 5) catch _ { refused += 1 }
+    }
+
+    check(refused == 2 * calls, "each is refused")
+  })
+
+  timed("a replacement that's refused at the end of the chain", () => {
+    var actual: ReplaceRefusal? = none
+    _ = chain.assign(0, none) catch refusal { actual = refusal }
+    expected = ReplaceRefusal { problem: :not_in_table(size), site: :held(size - 1, 0) }
+    check(actual == expected, "the last object's slot is refused")
+  })
+
+  check(chain.table.all(header => header == Header(7)), "every count is still 1")
+
+  timed("replacing the chain with its last object", () => {
+    check(chain.assign(0, size - 1) == size - 1, "every other object is freed")
+  })
+
+  check(
+    chain.room[..size - 1] == List.filled_by(size - 1, object => object),
+    "they're listed in order",
+  )
+  check(chain.table[size - 1] == Header(7), "the last object has one reference")
+
+  chain.links.clear()
+  for edit header in chain.table {
+    header = Header(7)
+    header.retain()
+  }
+
+  timed("a million replacements, there and back", () => {
+    for _ in 0..calls {
+      check(chain.assign(5, 6) == 0 and chain.assign(6, 5) == 0, "nothing is freed")
+    }
+  })
+
+  check(chain.table.all(header => header.count() == 2), "every count is still 2")
+}
+
+fn main() {
+  run_collections()
+  run_replacements()
 }
