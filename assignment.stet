@@ -33,6 +33,35 @@ pub fn replace_slot(
   slots_of: SlotsOf,
   edit room: [Int],
 ) -> Int fails ReplaceRefusal {
+  spec before = old table
+
+  claim same as replace_slot_singly
+  claim keeps_tags_and_immortals(table, before)
+  claim if fails { table == before }
+  claim if succeeds {
+    0 <= result <= room.size and lists_the_freed(room[..result], table, before, none)
+  }
+
+  claim if succeeds {
+    has_replaced(table, before, [old_value] + held_by(room[..result], slots_of), new_value)
+  }
+
+  // The slot is never left holding an object that's freed.
+  claim if succeeds and new_value is some(object) {
+    0 <= object < table.size
+      and not room[..result].has(object)
+      and (table[object].is_saturated() or table[object].count() > 0)
+  }
+
+  claim if not are_in_table([new_value], table.size) { fails }
+  claim if fails refusal {
+    (refusal.site is :new_value) == not are_in_table([new_value], table.size)
+  }
+
+  claim if fails refusal {
+    if refusal.problem is :no_room(_) { room.size < table.size }
+  }
+
   claim never allocates
   claim never frees
 
@@ -54,4 +83,15 @@ pub fn replace_slot(
 
   if new_value is some(object) { table[object].retain() }
   listed
+}
+
+// Whether the table is the one from before, less a reference for each of the released slots, and
+// with one more for the new value.
+spec fn has_replaced(table: [Header], before: [Header], released: [Slot], new_value: Slot) -> Bool {
+  table.size == before.size
+    and are_in_table(released, table.size)
+    and every object in 0..table.size {
+      gained = if new_value == object { 1 } else { 0 }
+      has_gained(table[object], before[object], gained - uses_of(object, released))
+    }
 }

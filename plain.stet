@@ -99,3 +99,33 @@ fn release_sparing_singly(
   table.copy_from(trial)
   listed
 }
+
+// The new value is spared, since it has another reference to come.
+fn replace_slot_singly(
+  edit table: [Header],
+  old_value: Slot,
+  new_value: Slot,
+  slots_of: SlotsOf,
+  edit room: [Int],
+) -> Int fails ReplaceRefusal {
+  claim never panics
+  claim terminates
+
+  if new_value is some(number) and table.get(number) is none {
+    fail ReplaceRefusal { problem: :not_in_table(number), site: :new_value }
+  }
+
+  listed = release_sparing_singly(
+    edit table,
+    [old_value],
+    new_value,
+    slots_of,
+    edit room,
+  ) catch refusal {
+    holder = refusal.holder else fail ReplaceRefusal { problem: refusal.problem, site: :old_value }
+    fail ReplaceRefusal { problem: refusal.problem, site: :held(holder, refusal.position) }
+  }
+
+  if new_value is some(object) { table[object].retain() }
+  listed
+}
