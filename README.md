@@ -91,6 +91,55 @@ own slots) and the `problem`:
 A call takes time in proportion to the slots that it visits, even if it's refused, and doesn't
 recurse. Freeing a chain of ten million objects took about 0.1 s (test/large_table.stet).
 
+## Assignment
+`replace_slot(table, old_value, new_value, slots_of, room)` counts an assignment in one call. Either
+value may be none. Write the slot yourself, once the call is accepted.
+
+```stet
+import runtime/refcount { Header, Slot, replace_slot }
+
+fn main() {
+  // A variable holds object 0, the head of a linked list. Its next node is object 1.
+  var node: Slot = 0
+  holdings: List<List<Slot>> = [[1], [none]]
+  var table = [Header(4), Header(4)]
+  var room = List.filled(table.size, 0)
+
+  // node = node.next
+  next = holdings[0][0]
+  listed = replace_slot(edit table, node, next, object => holdings[object], edit room)
+  node = next
+  Console.print("that frees {room[..listed]}, and object 1 has a count of {table[1].count()}")
+
+  // A runtime with a bug assigns an object that doesn't exist.
+  _ = replace_slot(edit table, node, 9, object => holdings[object], edit room) catch refusal {
+    Console.print("{refusal}")
+  }
+}
+```
+
+```text
+that frees [0], and object 1 has a count of 1
+refused at the new value: 9 isn't in the table
+```
+
+The old value is released as a collection of that one slot, with the same `slots_of`, `room` and
+result. The new object then gains a reference, and what it holds gains none. It's never freed, even if
+it's the old object too, or only the old object held it. So `x = x` changes nothing.
+
+A call that's refused changes no header, and leaves nothing to free. It fails with a `ReplaceRefusal`,
+which has one of the three problems above, and its `site`:
+
+| Site | Where the problem is |
+|-|-|
+| `:new_value` | The new value isn't in the table. This comes before any other refusal. |
+| `:old_value` | At the old value. |
+| `:held(holder, position)` | At a slot of an object that was being freed. |
+
+The new reference doesn't count toward an `:underflow`, so `x = x` is refused at a count of 0. Time
+and stack are as for a collection. A call that frees nothing took about 10 ns in a table of ten million
+objects (test/large_table.stet).
+
 ## What's proved
 For every header, and every n of 0 or more:
 - No retain or release changes the tag.
@@ -122,6 +171,17 @@ For every table, collection and room, and any `slots_of` that returns:
 - Neither call panics, runs forever, or allocates or frees memory. That leaves out what your
   `slots_of` does. The compiler checks a release's heap rule with the one in test/large_table.stet.
 
+For every table, old value, new value and room, and any `slots_of` that returns:
+- A replacement leaves the same headers, and gives the same list or refusal, as single releases that
+  never list the new object, followed by a retain of it (plain.stet).
+- A refused replacement leaves every header as it was. None changes a tag or an immortal header.
+- It's refused at the new value exactly when that isn't in the table.
+- If it's accepted, each mortal object loses a reference for each slot that has it, among the old
+  value and the listed objects' slots, and the new object gains one, which may saturate it. The list
+  has exactly the objects that had references before the call and have none after it, each once.
+- The new object is never listed, and it's left immortal or with at least one reference.
+- What's said above of a release's room, panics, ending and the heap holds for a replacement too.
+
 The proofs stop at the headers. They don't show that a runtime makes one call for each reference that
 it gains or drops, acts on `:free`, keeps to one thread at a time, or never overwrites a header with
 another. Nor do they stop a retain after `:free`. That revives the object, so its next last release
@@ -130,8 +190,9 @@ says `:free` a second time.
 A negative n is stopped in the caller, and it's proved that no other n is. Where the compiler can't
 rule one out, it's checked at run time, and panics.
 
-The wording of an `Underflow`'s or a `Refusal`'s message, and the numbers as they're printed in it,
-are only tested. So is constant time, by bulk calls that would take hours if they went one reference
-at a time, and so are a collection's time and stack, on ten million objects, and which objects
-`slots_of` is asked about. Tests also compare runs of calls with independent models, walk a count from
-1 to the top and from just below it down to 0, and run the example under Collections.
+The wording of each refusal's message, and the numbers as they're printed in it, are only tested. So
+is constant time, by bulk calls that would take hours if they went one reference at a time, and so are
+the time and stack of a collection or a replacement, on ten million objects, and which objects
+`slots_of` is asked about. Tests also compare runs of calls with independent models, play a runtime
+that assigns at random and checks every count, walk a count from 1 to the top and from just below it
+down to 0, and run the examples under Collections and Assignment.

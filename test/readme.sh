@@ -1,5 +1,6 @@
 #!/bin/sh
-# Runs the README's example of collections, and compares what it prints with what the README shows.
+# Runs the README's examples of collections and of assignment, and compares what each prints with
+# what the README shows.
 set -eu
 
 mkdir -p tmp
@@ -7,11 +8,13 @@ folder=$(mktemp -d tmp/readme.XXXXXX)
 trap 'rm -r "$folder"' EXIT
 
 block() {
-  sed -n '/^## Collections$/,/^## /p' README.md | sed -n "/^\`\`\`$1\$/,/^\`\`\`\$/p" | sed '1d;$d'
+  sed -n "/^## $1\$/,/^## /p" README.md | sed -n "/^\`\`\`$2\$/,/^\`\`\`\$/p" | sed '1d;$d'
 }
 
-# Inside its own project, the package is imported without a scope.
-block stet | sed 's|^import runtime/refcount|import refcount|' > "$folder/main.stet"
-block text > "$folder/expected"
-stet run "$folder/main.stet" > "$folder/actual"
-diff "$folder/expected" "$folder/actual"
+for section in Collections Assignment; do
+  # Inside its own project, the package is imported without a scope.
+  block "$section" stet | sed 's|^import runtime/refcount|import refcount|' > "$folder/main.stet"
+  block "$section" text > "$folder/expected"
+  stet run "$folder/main.stet" > "$folder/actual"
+  diff "$folder/expected" "$folder/actual"
+done
