@@ -141,58 +141,58 @@ and stack are as for a collection. A call that frees nothing took about 10 ns in
 objects (test/large_table.stet).
 
 ## What's proved
+An object is mortal until its header is saturated, and immortal from then on.
+
+No call changes a tag or an immortal header, and a call that's refused changes no header at all. No
+call panics or runs forever, and no retain, release or replacement allocates or frees memory.
+
 For every header, and every n of 0 or more:
-- No retain or release changes the tag.
 - `retain_many(n)` leaves the same header as n retains.
 - `release_many(n)` is refused exactly when one of n releases would be. Otherwise it leaves the same
   header as they do, and says `:free` exactly when one of them would.
-- A retain saturates exactly when the count reaches the top. Once a header is saturated, no retain or
-  release changes it, fails or says `:free`.
-- A release is refused exactly when it would take an unsaturated count below zero, and the header is
-  then unchanged. Its `Underflow` holds the header's count and the amount that was asked for.
-- Over any run of calls on a new object, the count is the number of references that are held, until
-  that reaches the top. Up to then, a call is refused exactly when it releases more than are held,
-  and says `:free` exactly when it releases the last. From then on, no call is refused or says
-  `:free` (proved.stet).
-- The fields are in the bits shown above, and `from_word` accepts every word but those described. A
-  header's own `word` always reads back as the same header.
-- The calls never panic, and retains and releases never allocate or free memory. The compiler checks
-  the heap rule in this package's native build, and not for JavaScript.
+- A retain saturates exactly when the count reaches the top. After that, no release is refused or says
+  `:free`.
+- A release is refused exactly when it would take a mortal object's count below zero. Its `Underflow`
+  holds the header's count and the amount that was asked for.
+- Over any run of these calls on a new object, the count is the number of references that are held,
+  until that reaches the top. Up to then, a call is refused exactly when it releases more than are
+  held, and says `:free` exactly when it releases the last (proved.stet).
+- The fields are in the bits shown above. `from_word` refuses only a word that has `max_count` without
+  the saturation bit, and a header's own `word` always reads back as the same header.
 
-For every table, collection and room, and any `slots_of` that returns:
-- A call on a collection leaves the same headers, and gives the same list or refusal, as single
-  retains or releases on a copy of the table (plain.stet).
-- A refused call leaves every header as it was. No call changes a tag or an immortal header.
-- A retain is refused exactly when a number isn't in the table. Otherwise each mortal object gains a
-  reference for each slot that has it, until it saturates.
+For every collection and replacement, with any table, room and `slots_of`:
+- The call leaves the same headers, and gives the same list or refusal, as a plain version that goes
+  one reference at a time on a copy of the table (plain.stet).
+- A collection's retain is refused exactly when a number isn't in the table. Otherwise each mortal
+  object gains a reference for each slot that has it, until it saturates.
 - An accepted release takes a reference from each mortal object for each slot that has it, in the
-  collection or in a listed object. It lists exactly the objects whose count fell to zero, each once.
-- A release never runs out of room if it has as much as the table.
-- Neither call panics, runs forever, or allocates or frees memory. That leaves out what your
-  `slots_of` does. The compiler checks a release's heap rule with the one in test/large_table.stet.
+  collection or in a listed object. An accepted replacement does the same with its old value as the
+  collection, and its new object gains a reference, which may saturate it.
+- The list has exactly the objects that had references before the call and have none after it, each
+  once. Room for as many objects as the table has is always enough.
+- A replacement is refused at the new value exactly when that isn't in the table. If it's accepted, the
+  new object isn't listed, and is left immortal or with at least one reference.
 
-For every table, old value, new value and room, and any `slots_of` that returns:
-- A replacement leaves the same headers, and gives the same list or refusal, as single releases that
-  never list the new object, followed by a retain of it (plain.stet).
-- A refused replacement leaves every header as it was. None changes a tag or an immortal header.
-- It's refused at the new value exactly when that isn't in the table.
-- If it's accepted, each mortal object loses a reference for each slot that has it, among the old
-  value and the listed objects' slots, and the new object gains one, which may saturate it. The list
-  has exactly the objects that had references before the call and have none after it, each once.
-- The new object is never listed, and it's left immortal or with at least one reference.
-- What's said above of a release's room, panics, ending and the heap holds for a replacement too.
+### Where the proofs stop
+- They don't show that a runtime makes one call for each reference that it gains or drops, frees what
+  it's told to, keeps to one thread at a time, or never overwrites a header with another.
+- They don't cover your `slots_of`. It could panic, run forever, use the heap or give the wrong slots.
+- They don't stop a retain of an object that was freed. That revives it, so its next last release
+  frees it a second time. In a collection or a replacement, its slots are then released again too,
+  which can free an object that's still in use.
+- A negative n panics in the caller, unless the compiler rejects it first. It's proved that no other n
+  is stopped.
+- The heap rule is checked in this package's own native build, and not in your program or for
+  JavaScript. For a collection's release or a replacement, it's checked with the `slots_of` in
+  test/large_table.stet.
 
-The proofs stop at the headers. They don't show that a runtime makes one call for each reference that
-it gains or drops, acts on `:free`, keeps to one thread at a time, or never overwrites a header with
-another. Nor do they stop a retain after `:free`. That revives the object, so its next last release
-says `:free` a second time.
+### What's only tested
+- The wording of each refusal's message, and the numbers as they're printed in it.
+- That a call on a header takes constant time, by bulk calls that would take hours if they went one
+  reference at a time.
+- The time and stack of a collection or a replacement, on ten million objects.
+- Which objects `slots_of` is asked about.
 
-A negative n is stopped in the caller, and it's proved that no other n is. Where the compiler can't
-rule one out, it's checked at run time, and panics.
-
-The wording of each refusal's message, and the numbers as they're printed in it, are only tested. So
-is constant time, by bulk calls that would take hours if they went one reference at a time, and so are
-the time and stack of a collection or a replacement, on ten million objects, and which objects
-`slots_of` is asked about. Tests also compare runs of calls with independent models, play a runtime
-that assigns at random and checks every count, walk a count from 1 to the top and from just below it
-down to 0, and run the examples under Collections and Assignment.
+Tests also compare runs of calls with independent models, play a runtime that assigns at random and
+checks every count, walk a count from 1 to the top and from just below it down to 0, and run the
+examples under Collections and Assignment.
