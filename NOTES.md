@@ -1,14 +1,7 @@
 # Notes
 
 ## Open questions
-The ticket for replacing a slot's value doesn't say what happens when the release of the old value
-reaches the new object, as in `x = x` or `x = x.next`. Rules 13 to 15 are my answer. They differ from
-a retain followed by a release in two cases, which the owner may want to confirm:
-- Should a replacement be refused if it asks the new object for more references than it had before the
-  call, as in replacing 0 with 0 at a count of 0? It is. A retain that came first would hide the
-  missing reference, and the object that's being stored would be listed to free.
-- Should a new object that's one below the top saturate if the same call also takes a reference from
-  it? It doesn't, since it never has that many references, and saturating would leak it.
+None.
 
 ## Rules that must always hold
 1. Counting references never changes an object's tag.
@@ -43,6 +36,8 @@ a retain followed by a release in two cases, which the owner may want to confirm
 15. A replacement is refused if its new value isn't in the table, and otherwise by rule 12, with the
     counts from before the call. The refusal says whether it's at the old value, the new value or a
     position of an object that was being freed. Every header is then as it was, the new object's too.
+16. Whenever a release or a replacement asks for an object's slots, it gives the object's number and
+    the tag that's in its header. That includes when it asks again to undo a refused call.
 
 ## Other rules
 - Adding or removing 0 references changes nothing, and never says to free, even at a count of 0.
@@ -50,3 +45,5 @@ a retain followed by a release in two cases, which the owner may want to confirm
   frozen at that count.
 - A negative n is the caller's bug. `Amount` rules it out, so passing one panics in the caller.
 - A negative number in a slot isn't in the table, so it's refused like any other that isn't.
+- A new object that's one below the top doesn't saturate if the same replacement takes a reference
+  from it.
