@@ -22,6 +22,12 @@ fn Runtime.count_assignment(edit self, old_value: Slot, new_value: Slot) {
   }
 }
 
+// Does what the README says under Assignment.
+fn Runtime.assign_field(edit self, holder: Int, field: Int, value: Slot) {
+  @count_assignment(@fields[holder][field], value)
+  @fields[holder][field] = value
+}
+
 // A variable's value, or what's found by following some fields from it.
 fn Runtime.any_value(self) -> Slot {
   var value = @variables[Sim.below(3)]
@@ -59,9 +65,7 @@ test "a correct runtime is never refused, and frees just what nothing holds" (st
       }
       else => {
         object = runtime.any_value() else continue
-        field = Sim.below(2)
-        runtime.count_assignment(runtime.fields[object][field], value)
-        runtime.fields[object][field] = value
+        runtime.assign_field(object, Sim.below(2), value)
       }
     }
 
@@ -70,4 +74,16 @@ test "a correct runtime is never refused, and frees just what nothing holds" (st
       expect runtime.is_live[object] == (header.count() > 0)
     }
   }
+}
+
+test "a runtime that follows the README can break a cycle that nothing else holds" {
+  var runtime = Runtime {
+    table: [Header(7), Header(7)],
+    variables: [],
+    fields: [[1], [0]],
+    is_live: [true, true],
+  }
+
+  expect runtime.assign_field(0, 0, none) succeeds
+  expect runtime.is_live == [false, false]
 }
