@@ -1,8 +1,8 @@
-// Plays a correct runtime that assigns to its variables and to its objects' fields. It knows
-// nothing of how a replacement works, and only checks each count against the slots that really
-// exist.
+// Plays a correct runtime that assigns to its variables and to its objects' fields, and clears
+// objects, as the README says to. It knows nothing of how the calls work, and only checks each
+// count against the slots that really exist.
 
-import refcount { Header, Slot, replace_slot }
+import refcount { Header, Slot, release_collection, replace_slot }
 import sim
 
 // The runtime has freed each object that isn't live.
@@ -16,16 +16,43 @@ type Runtime {
 fn Runtime.count_assignment(edit self, old_value: Slot, new_value: Slot) {
   var room = List.filled(@table.size, -1)
   listed = replace_slot(edit @table, old_value, new_value, object => @fields[object], edit room)
-  for object in room[..listed] {
+  @free(room[..listed])
+}
+
+fn Runtime.release(edit self, slots: [Slot]) {
+  var room = List.filled(@table.size, -1)
+  listed = release_collection(edit @table, slots, object => @fields[object], edit room)
+  @free(room[..listed])
+}
+
+fn Runtime.free(edit self, objects: [Int]) {
+  for object in objects {
     expect @is_live[object]
     @is_live[object] = false
   }
+}
+
+fn Runtime.assign_variable(edit self, variable: Int, value: Slot) {
+  @count_assignment(@variables[variable], value)
+  @variables[variable] = value
 }
 
 // Does what the README says under Assignment.
 fn Runtime.assign_field(edit self, holder: Int, field: Int, value: Slot) {
   @count_assignment(@fields[holder][field], value)
   @fields[holder][field] = value
+}
+
+// Does what the README says under Collections.
+fn Runtime.clear(edit self, holder: Int) {
+  @release(@fields[holder])
+  for edit slot in @fields[holder] { slot = none }
+}
+
+// Any live object, as a weak reference or a cycle collector would find it.
+fn Runtime.any_object(self) -> Slot {
+  live = List.filled_by(@table.size, object => object).filter(object => @is_live[object])
+  if live.is_empty() { none } else { sim.one_of(live) }
 }
 
 // A variable's value, or what's found by following some fields from it.
@@ -52,6 +79,13 @@ fn Runtime.references_to(self, object: Int) -> Int {
   slots.count(slot => slot == object)
 }
 
+fn Runtime.check_counts(self) {
+  for object, header in @table {
+    expect header.count() == @references_to(object)
+    expect @is_live[object] == (header.count() > 0)
+  }
+}
+
 test "a correct runtime is never refused, and frees just what nothing holds" (steps: u8) {
   var runtime = Runtime { table: [], variables: [none, none, none], fields: [], is_live: [] }
   for _ in 0..steps % 64 {
@@ -59,19 +93,54 @@ test "a correct runtime is never refused, and frees just what nothing holds" (st
     value = runtime.any_value()
     match Sim.below(3) {
       0 => runtime.allocate(variable)
-      1 => {
-        runtime.count_assignment(runtime.variables[variable], value)
-        runtime.variables[variable] = value
-      }
+      1 => runtime.assign_variable(variable, value)
       else => {
         object = runtime.any_value() else continue
         runtime.assign_field(object, Sim.below(2), value)
       }
     }
 
-    for object, header in runtime.table {
-      expect header.count() == runtime.references_to(object)
-      expect runtime.is_live[object] == (header.count() > 0)
+    runtime.check_counts()
+  }
+}
+
+type HeapSize = Int where 1 <= it <= 6
+
+// Any heap whose counts are right. With just one variable, most have cycles that it doesn't reach.
+fn any_runtime(size: HeapSize) -> Runtime {
+  var runtime = Runtime {
+    table: List.filled(size, Header(7)),
+    variables: [any_slot(size)],
+    fields: List.filled_by(size, _ => List.filled_by(1 + Sim.below(3), _ => any_slot(size))),
+    is_live: List.filled(size, true),
+  }
+
+  // Each object starts with a spare reference, and dropping those frees what nothing else holds.
+  for object in 0..size {
+    runtime.table[object].retain_many(runtime.references_to(object))
+  }
+
+  runtime.release(List.filled_by(size, object => some(object)))
+  runtime
+}
+
+fn any_slot(size: HeapSize) -> Slot {
+  if Sim.below(4) == 0 { none } else { Sim.below(size) }
+}
+
+test "a correct runtime can assign to or clear any live object, in any heap" (size: HeapSize) {
+  for _ in 0..10 {
+    var runtime = any_runtime(size)
+    for _ in 0..8 {
+      holder = runtime.any_object() else break
+      value = if Sim.below(3) == 0 { none } else { runtime.any_object() }
+      match Sim.below(4) {
+        0 => runtime.clear(holder)
+        1 => runtime.assign_variable(0, value)
+        else => runtime.assign_field(holder, Sim.below(runtime.fields[holder].size), value)
+      }
+
+      runtime.check_counts()
     }
   }
 }
