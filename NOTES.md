@@ -38,6 +38,11 @@ None.
     position of an object that was being freed. Every header is then as it was, the new object's too.
 16. Whenever a release or a replacement asks for an object's slots, it gives the object's number and
     the tag that's in its header. That includes when it asks again to undo a refused call.
+17. A runtime whose counts are right, that gives enough room and follows the README, is never refused,
+    even inside a cycle that no variable reaches. Its counts stay right, and it frees exactly the
+    objects that nothing holds, each once. For that, an object whose slots are being assigned or cleared
+    must be held from outside until they're written. Rule 4 comes first, so a retain that holds an
+    object can saturate it.
 
 ## Other rules
 - Adding or removing 0 references changes nothing, and never says to free, even at a count of 0.

@@ -78,6 +78,9 @@ Room for as many objects as the table has is always enough. `slots_of` is only a
 objects, and again if the call has to be undone. It mustn't panic, since that would leave the release
 half done. Cycles aren't collected.
 
+To clear an object, release its slots as a collection and then empty them. The object must be held from
+outside until they're empty (see [Breaking a cycle](#breaking-a-cycle)).
+
 A call that's refused changes no header, and leaves nothing to free. It fails with a `Refusal` for the
 first slot that has a problem. That has the slot's `position`, its `holder` (none for the collection's
 own slots) and the `problem`:
@@ -93,7 +96,8 @@ recurse. Freeing a chain of ten million objects took about 0.1 s (test/large_tab
 
 ## Assignment
 `replace_slot(table, old_value, new_value, slots_of, room)` counts an assignment in one call. Either
-value may be none. Write the slot yourself, once the call is accepted.
+value may be none. Write the slot yourself, once the call is accepted. If the slot is an object's, that
+object must be held from outside until then (see [Breaking a cycle](#breaking-a-cycle)).
 
 ```stet
 import runtime/refcount { Header, Slot, replace_slot }
@@ -139,6 +143,53 @@ which has one of the three problems above, and its `site`:
 The new reference doesn't count toward an `:underflow`, so `x = x` is refused at a count of 0. Time
 and stack are as for a collection. A call that frees nothing took about 10 ns in a table of ten million
 objects (test/large_table.stet).
+
+## Breaking a cycle
+**An object whose slots are being assigned or cleared must be held from outside until those slots are
+written.** It already is if a variable reaches it, through references that are counted. If you found it
+by a weak reference or in a cycle collector, and no variable reaches it or you can't tell:
+1. Retain the object.
+2. Call `replace_slot` to assign to a slot, or `release_collection` to clear its slots.
+3. Write the slots, and free what was listed.
+4. Release the object with `release_collection`, so that what it holds is released too, and free what
+   that lists. Do this even if step 2 was refused.
+
+```stet
+import runtime/refcount { Header, Slot, release_collection, replace_slot }
+
+fn main() {
+  // Objects 0 and 1 hold each other, and nothing else holds either.
+  var holdings: List<List<Slot>> = [[1], [0]]
+  var table = [Header(4), Header(4)]
+  var room = List.filled(table.size, 0)
+
+  // Emptying object 0's slot is refused while only the cycle holds it.
+  _ = replace_slot(edit table, 1, none, object => holdings[object], edit room) catch refusal {
+    Console.print("{refusal}")
+  }
+
+  table[0].retain()
+  var listed = replace_slot(edit table, 1, none, object => holdings[object], edit room)
+  holdings[0][0] = none
+  Console.print("emptying the slot frees {room[..listed]}")
+
+  listed = release_collection(edit table, [0], object => holdings[object], edit room)
+  Console.print("dropping object 0 frees {room[..listed]}")
+}
+```
+
+```text
+refused at position 0 of object 0: object 1 has a count of 1, and 2 were asked
+emptying the slot frees [1]
+dropping object 0 frees [0]
+```
+
+Without the retain, the call can take the object's last reference, and then it meets the old values in
+its slots a second time. So both an assignment and a clearing can be refused with an `:underflow`, as
+above, though every count is right. The package can't tell that from a release of a reference that the
+runtime doesn't own. Writing the slot first isn't a cure.
+
+The retain counts like any other, so it makes an object that's one below the top immortal.
 
 ## What's proved
 An object is mortal until its header is saturated, and immortal from then on.
@@ -193,6 +244,6 @@ For every collection and replacement, with any table, room and `slots_of`:
 - The time and stack of a collection or a replacement, on ten million objects.
 - Which objects `slots_of` is asked about.
 
-Tests also compare runs of calls with independent models, play a runtime that assigns at random and
-checks every count, walk a count from 1 to the top and from just below it down to 0, and run the
-examples under Collections and Assignment.
+Tests also compare runs of calls with independent models, play a runtime that assigns and clears at
+random, in cycles too, and checks every count, walk a count from 1 to the top and from just below it
+down to 0, and run each example that's shown with its output.

@@ -23,7 +23,8 @@ ReplaceRefusal is Shown {
 
 // Releases the old value as a collection of that one slot, and adds a reference to the new value,
 // which is never freed. Lists the objects to free at the start of `room`, and returns how many
-// there are. The caller then writes the slot.
+// there are. The caller then writes the slot. If it's an object's slot, that object must be held
+// from outside until then, so retain it first if no variable reaches it.
 //
 // If it fails, every header is as it was, and whatever is in `room` means nothing.
 pub fn replace_slot(

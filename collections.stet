@@ -74,6 +74,9 @@ pub fn retain_collection(edit table: [Header], slots: [Slot]) fails Refusal {
 // lost its last. Lists those objects at the start of `room`, in that order, and returns how many
 // there are. Room for `table.size` objects is always enough.
 //
+// If the slots are an object's, that object must be held from outside until they're emptied, so
+// retain it first if no variable reaches it.
+//
 // If it fails, every header is as it was, and whatever is in `room` means nothing.
 pub fn release_collection(
   edit table: [Header],

@@ -1,6 +1,5 @@
 #!/bin/sh
-# Runs the README's examples of collections and of assignment, and compares what each prints with
-# what the README shows.
+# Runs each of the README's examples that's shown with its output, and compares what it prints.
 set -eu
 
 mkdir -p tmp
@@ -11,7 +10,7 @@ block() {
   sed -n "/^## $1\$/,/^## /p" README.md | sed -n "/^\`\`\`$2\$/,/^\`\`\`\$/p" | sed '1d;$d'
 }
 
-for section in Collections Assignment; do
+for section in Collections Assignment 'Breaking a cycle'; do
   # Inside its own project, the package is imported without a scope.
   block "$section" stet | sed 's|^import runtime/refcount|import refcount|' > "$folder/main.stet"
   block "$section" text > "$folder/expected"

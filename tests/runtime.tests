@@ -37,16 +37,37 @@ fn Runtime.assign_variable(edit self, variable: Int, value: Slot) {
   @variables[variable] = value
 }
 
-// Does what the README says under Assignment.
 fn Runtime.assign_field(edit self, holder: Int, field: Int, value: Slot) {
+  hold = @hold(holder)
   @count_assignment(@fields[holder][field], value)
   @fields[holder][field] = value
+  @release([hold])
 }
 
-// Does what the README says under Collections.
 fn Runtime.clear(edit self, holder: Int) {
+  hold = @hold(holder)
   @release(@fields[holder])
   for edit slot in @fields[holder] { slot = none }
+  @release([hold])
+}
+
+// Retains an object if no variable reaches it. Returns what to release once its slots are written.
+fn Runtime.hold(edit self, object: Int) -> Slot {
+  if @reaches(object) { return none }
+  @table[object].retain()
+  object
+}
+
+fn Runtime.reaches(self, target: Int) -> Bool {
+  var pending = copy @variables, reached = Set<Int>()
+  while pending.pop() is some(slot) {
+    object = slot else continue
+    if reached.has(object) { continue }
+    reached.add(object)
+    pending.extend(@fields[object])
+  }
+
+  reached.has(target)
 }
 
 // Any live object, as a weak reference or a cycle collector would find it.
