@@ -1,25 +1,5 @@
 import refcount { Header, ReplaceRefusal, Slot, max_count, replace_slot }
-import ./tables { header_of, only_slots_of, table_of, underflow }
-
-// Returns the objects to free. An object past the end of `holdings` holds nothing, and unless
-// `room_size` is given, there's room for the whole table.
-fn assign(
-  edit table: [Header],
-  old_value: Slot,
-  new_value: Slot,
-  holdings: [List<Slot>] = [],
-  room_size: Int? = none,
-) -> List<Int> fails ReplaceRefusal {
-  var room = List.filled(room_size else table.size, -1)
-  listed = replace_slot(
-    edit table,
-    old_value,
-    new_value,
-    object => holdings.get(object) else [],
-    edit room,
-  )
-  copy room[..listed]
-}
+import ./tables { assign, header_of, only_slots_of, table_of, underflow }
 
 test "a replacement moves a reference from the old object to the new one" {
   var table = table_of([2, 1])

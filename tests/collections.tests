@@ -1,18 +1,5 @@
 import refcount { Header, Refusal, Slot, release_collection, retain_collection }
-import ./tables { header_of, only_slots_of, table_of, underflow }
-
-// Returns the objects to free. An object past the end of `holdings` holds nothing, and unless
-// `room_size` is given, there's room for the whole table.
-fn release(
-  edit table: [Header],
-  slots: [Slot],
-  holdings: [List<Slot>] = [],
-  room_size: Int? = none,
-) -> List<Int> fails Refusal {
-  var room = List.filled(room_size else table.size, -1)
-  listed = release_collection(edit table, slots, object => holdings.get(object) else [], edit room)
-  copy room[..listed]
-}
+import ./tables { header_of, only_slots_of, release, table_of, underflow }
 
 test "a retain adds a reference for each slot that isn't empty" {
   var table = table_of([1, 2, 1])
