@@ -52,12 +52,12 @@ fn main() {
   // The array is copied, and then the copy and the original are each dropped.
   retain_collection(edit table, array)
   for name in ["copy", "original"] {
-    listed = release_collection(edit table, array, object => holdings[object], edit room)
+    listed = release_collection(edit table, array, (object, _) => holdings[object], edit room)
     Console.print("dropping the {name} frees {room[..listed]}")
   }
 
   // A runtime with a bug drops it again.
-  _ = release_collection(edit table, array, object => holdings[object], edit room) catch refusal {
+  _ = release_collection(edit table, array, (object, _) => holdings[object], edit room) catch refusal {
     Console.print("{refusal}")
   }
 }
@@ -74,9 +74,9 @@ refused at position 0 of the collection: object 0 has a count of 0, and 1 was as
 | `retain_collection(table, slots)` | Adds a reference to the object in each slot, and none to what those objects hold. |
 | `release_collection(table, slots, slots_of, room)` | Removes a reference from the object in each slot. An object that loses its last joins a list at the start of `room`, and its own slots, which `slots_of` lends, are released in their turn. Returns the list's size, so free the objects in `room[..result]`. |
 
-Room for as many objects as the table has is always enough. `slots_of` is only asked about listed
-objects, and again if the call has to be undone. It mustn't panic, since that would leave the release
-half done. Cycles aren't collected.
+Room for as many objects as the table has is always enough. `slots_of` is given an object's number and
+the tag in its header. It's only asked about listed objects, and again if the call has to be undone. It
+mustn't panic, since that would leave the release half done. Cycles aren't collected.
 
 To clear an object, release its slots as a collection and then empty them. The object must be held from
 outside until they're empty (see [Breaking a cycle](#breaking-a-cycle)).
@@ -111,12 +111,12 @@ fn main() {
 
   // node = node.next
   next = holdings[0][0]
-  listed = replace_slot(edit table, node, next, object => holdings[object], edit room)
+  listed = replace_slot(edit table, node, next, (object, _) => holdings[object], edit room)
   node = next
   Console.print("that frees {room[..listed]}, and object 1 has a count of {table[1].count()}")
 
   // A runtime with a bug assigns an object that doesn't exist.
-  _ = replace_slot(edit table, node, 9, object => holdings[object], edit room) catch refusal {
+  _ = replace_slot(edit table, node, 9, (object, _) => holdings[object], edit room) catch refusal {
     Console.print("{refusal}")
   }
 }
@@ -164,16 +164,16 @@ fn main() {
   var room = List.filled(table.size, 0)
 
   // Emptying object 0's slot is refused while only the cycle holds it.
-  _ = replace_slot(edit table, 1, none, object => holdings[object], edit room) catch refusal {
+  _ = replace_slot(edit table, 1, none, (object, _) => holdings[object], edit room) catch refusal {
     Console.print("{refusal}")
   }
 
   table[0].retain()
-  var listed = replace_slot(edit table, 1, none, object => holdings[object], edit room)
+  var listed = replace_slot(edit table, 1, none, (object, _) => holdings[object], edit room)
   holdings[0][0] = none
   Console.print("emptying the slot frees {room[..listed]}")
 
-  listed = release_collection(edit table, [0], object => holdings[object], edit room)
+  listed = release_collection(edit table, [0], (object, _) => holdings[object], edit room)
   Console.print("dropping object 0 frees {room[..listed]}")
 }
 ```

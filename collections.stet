@@ -6,9 +6,10 @@ part of refcount
 // The number of an object in the table, or none if the slot is empty.
 pub type Slot = Int?
 
-// Gives the slots that an object holds. A refused release asks a second time, to undo its work, so
-// this can't have effects that would change its answer.
-pub type SlotsOf = pure fn(Int) -> [Slot] uses nothing
+// Gives the slots that an object holds, from its number and the tag in its header. A refused
+// release asks a second time, to undo its work, so this can't have effects that would change its
+// answer.
+pub type SlotsOf = pure fn(Int, u32) -> [Slot] uses nothing
 
 // Each case starts with the slot's number. An Underflow has the object's count before the call, and
 // the amount that the call had asked of it, this slot included.
@@ -94,7 +95,7 @@ pub fn release_collection(
   }
 
   claim if succeeds {
-    has_released(table, before, slots + held_by(room[..result], slots_of))
+    has_released(table, before, slots + held_by(room[..result], before, slots_of))
   }
 
   claim if fails refusal {
@@ -126,7 +127,7 @@ inline fn release_sparing(
   }
 
   claim if succeeds {
-    has_released(table, before, slots + held_by(room[..result], slots_of))
+    has_released(table, before, slots + held_by(room[..result], before, slots_of))
   }
 
   claim if fails refusal {
@@ -138,9 +139,11 @@ inline fn release_sparing(
   spec var visited: [Slot] = []
   while turn <= listed {
     invariant listed <= room.size and turn <= listed + 1
+    invariant every at in 0..listed { 0 <= room[at] < table.size }
 
     // The table is short of exactly the visited slots, which is why retaining them restores it.
-    invariant visited == if turn == 0 { [] } else { slots + held_by(room[..turn - 1], slots_of) }
+    invariant visited
+      == if turn == 0 { [] } else { slots + held_by(room[..turn - 1], before, slots_of) }
     invariant has_released(table, before, visited)
     invariant lists_the_freed(room[..listed], table, before, spared)
 
@@ -151,10 +154,12 @@ inline fn release_sparing(
     decreases room.size + 1 - turn
 
     holder = if turn == 0 { none } else { room[turn - 1] }
-    held = if holder is some(object) { slots_of(object) } else { slots }
+    prove if holder is some(object) { table[object].tag() == before[object].tag() }
+    held = if holder is some(object) { slots_of(object, table[object].tag()) } else { slots }
     spec holders = room[..turn]
     for position, slot in held {
       invariant turn <= listed <= room.size
+      invariant every at in 0..listed { 0 <= room[at] < table.size }
       invariant room[..turn] == holders
       invariant has_released(table, before, visited + held[..position])
       invariant lists_the_freed(room[..listed], table, before, spared)
@@ -172,9 +177,18 @@ inline fn release_sparing(
         retain_slots(edit table, held[..position])
         if turn > 0 {
           for at, earlier in reverse room[..turn - 1] {
-            invariant has_released(table, before, slots + held_by(room[..at], slots_of))
+            invariant has_released(table, before, slots + held_by(room[..at], before, slots_of))
 
-            retain_slots(edit table, slots_of(earlier))
+            undone = slots_of(earlier, table[earlier].tag())
+            prove table[earlier].tag() == before[earlier].tag()
+            prove held_by(room[..at + 1], before, slots_of)
+              == held_by(room[..at], before, slots_of) + undone
+            prove has_released(
+              table,
+              before,
+              slots + held_by(room[..at], before, slots_of) + undone,
+            )
+            retain_slots(edit table, undone)
           }
 
           retain_slots(edit table, slots)
@@ -205,6 +219,11 @@ fn release_slot(
 ) fails Obstacle {
   require listed <= room.size
   claim old listed <= listed <= room.size
+
+  // With the caller's invariants, this saves a bounds check on reading each listed object's tag.
+  claim every at in 0..listed {
+    if at < old listed { room[at] == (old room)[at] } else { 0 <= room[at] < table.size }
+  }
 
   var header = table.get(object) else fail :not_in_table
   verdict = header.release() catch _ { fail :at_zero }
@@ -297,10 +316,11 @@ spec fn lists_the_freed(list: [Int], table: [Header], before: [Header], spared: 
     }
 }
 
-// All the slots of these objects, in order.
-spec fn held_by(objects: [Int], slots_of: SlotsOf) -> [Slot] {
+// All the slots of these objects, in order, going by their tags in the table.
+spec fn held_by(objects: [Int], table: [Header], slots_of: SlotsOf) -> [Slot] {
   last = objects.last() else return []
-  held_by(objects[..objects.size - 1], slots_of) + slots_of(last)
+  earlier = held_by(objects[..objects.size - 1], table, slots_of)
+  if 0 <= last < table.size { earlier + slots_of(last, table[last].tag()) } else { earlier }
 }
 
 // While an object still has a reference, the list is shorter than the table.

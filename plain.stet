@@ -73,7 +73,7 @@ fn release_sparing_singly(
     decreases room.size + 1 - turn
 
     holder = if turn == 0 { none } else { room[turn - 1] }
-    held = if holder is some(object) { slots_of(object) } else { slots }
+    held = if holder is some(object) { slots_of(object, table[object].tag()) } else { slots }
     for position, slot in held {
       object = slot else continue
       if not (0 <= object < table.size) {

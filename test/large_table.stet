@@ -26,7 +26,7 @@ fn link_of(object: Int, links: [Slot]) -> [Slot] {
 }
 
 fn Chain.release(edit self, slots: [Slot]) -> Int fails Refusal {
-  release_collection(edit @table, slots, object => link_of(object, @links), edit @room)
+  release_collection(edit @table, slots, (object, _) => link_of(object, @links), edit @room)
 }
 
 fn Chain.refusal(edit self, slots: [Slot]) -> Refusal? {
@@ -35,7 +35,13 @@ fn Chain.refusal(edit self, slots: [Slot]) -> Refusal? {
 }
 
 fn Chain.assign(edit self, old_value: Slot, new_value: Slot) -> Int fails ReplaceRefusal {
-  replace_slot(edit @table, old_value, new_value, object => link_of(object, @links), edit @room)
+  replace_slot(
+    edit @table,
+    old_value,
+    new_value,
+    (object, _) => link_of(object, @links),
+    edit @room,
+  )
 }
 
 fn check(holds: Bool, rule: Str) {

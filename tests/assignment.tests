@@ -74,7 +74,8 @@ test "replacing an object with itself changes nothing, and needs no room" {
 test "a new object that only the old one held is kept, and its slots aren't looked at" {
   var table = table_of([1, 1]), room = [-1]
   held: List<Slot> = [1]
-  expect replace_slot(edit table, 0, 1, object => only_slots_of(0, object, held), edit room) == 1
+  expect replace_slot(edit table, 0, 1, (object, _) => only_slots_of(0, object, held), edit room)
+    == 1
   expect room == [0] and table == table_of([0, 1])
 }
 

@@ -134,7 +134,7 @@ test "the slots of an object that stays are never looked at" {
   expect release_collection(
     edit table,
     [0, 1, 2],
-    object => only_slots_of(0, object, faulty),
+    (object, _) => only_slots_of(0, object, faulty),
     edit room,
   ) fails
 
@@ -142,7 +142,7 @@ test "the slots of an object that stays are never looked at" {
   expect release_collection(
     edit table,
     [0, 1, 2],
-    object => only_slots_of(0, object, sound),
+    (object, _) => only_slots_of(0, object, sound),
     edit room,
   ) == 1
 }

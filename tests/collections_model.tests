@@ -10,14 +10,20 @@ import sim
 
 const top = 2_147_483_647
 
-data Object { count: Int, is_saturated: Bool, slots: List<Slot> }
+data Object { tag: u32, count: Int, is_saturated: Bool, slots: List<Slot> }
 
 fn headers(objects: [Object]) -> List<Header> {
   List.filled_by(objects.size, i => {
     saturation = if objects[i].is_saturated { 2_147_483_648 } else { 0 }
-    word = u64((i + 1) * 4_294_967_296 + saturation + objects[i].count)
+    word = u64(objects[i].tag) * 4_294_967_296 + u64(saturation + objects[i].count)
     Header.from_word(word) else panic("not a header")
   })
+}
+
+// Every time that a call asks for an object's slots, it has to give that object's tag.
+fn slots_of(object: Object, tag: u32) -> [Slot] {
+  if tag != object.tag { panic("given tag {tag} for an object with tag {object.tag}") }
+  object.slots
 }
 
 fn model_retain(edit objects: List<Object>, slots: [Slot]) fails Refusal {
@@ -96,6 +102,15 @@ fn any_slot(table_size: Int) -> Slot {
   }
 }
 
+// Now and then at either end of its range.
+fn any_tag() -> u32 {
+  match Sim.below(8) {
+    0 => 0
+    1 => 0xffff_ffff
+    else => u32(Sim.below(0x1_0000_0000))
+  }
+}
+
 fn any_slots(table_size: Int) -> List<Slot> {
   List.filled_by(Sim.below(4), _ => any_slot(table_size))
 }
@@ -117,7 +132,7 @@ fn any_objects(size: Int, roots: [Slot]) -> List<Object> {
       else => (references, false)
     }
 
-    Object { count, is_saturated, slots: holdings[number] }
+    Object { tag: any_tag(), count, is_saturated, slots: holdings[number] }
   })
 }
 
@@ -139,7 +154,7 @@ fn check_release(edit table: [Header], edit objects: List<Object>, slots: [Slot]
   listed = release_collection(
     edit table,
     slots,
-    number => objects[number].slots,
+    (number, tag) => slots_of(objects[number], tag),
     edit room,
   ) catch refusal {
     actual = refusal
@@ -169,7 +184,7 @@ fn check_replace(
     edit table,
     old_value,
     new_value,
-    number => objects[number].slots,
+    (number, tag) => slots_of(objects[number], tag),
     edit room,
   ) catch refusal {
     actual = refusal

@@ -15,13 +15,14 @@ type Runtime {
 
 fn Runtime.count_assignment(edit self, old_value: Slot, new_value: Slot) {
   var room = List.filled(@table.size, -1)
-  listed = replace_slot(edit @table, old_value, new_value, object => @fields[object], edit room)
+  listed =
+    replace_slot(edit @table, old_value, new_value, (object, _) => @fields[object], edit room)
   @free(room[..listed])
 }
 
 fn Runtime.release(edit self, slots: [Slot]) {
   var room = List.filled(@table.size, -1)
-  listed = release_collection(edit @table, slots, object => @fields[object], edit room)
+  listed = release_collection(edit @table, slots, (object, _) => @fields[object], edit room)
   @free(room[..listed])
 }
 

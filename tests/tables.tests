@@ -29,7 +29,8 @@ pub fn release(
   room_size: Int? = none,
 ) -> List<Int> fails Refusal {
   var room = List.filled(room_size else table.size, -1)
-  listed = release_collection(edit table, slots, object => holdings.get(object) else [], edit room)
+  listed =
+    release_collection(edit table, slots, (object, _) => holdings.get(object) else [], edit room)
   copy room[..listed]
 }
 
@@ -46,7 +47,7 @@ pub fn assign(
     edit table,
     old_value,
     new_value,
-    object => holdings.get(object) else [],
+    (object, _) => holdings.get(object) else [],
     edit room,
   )
   copy room[..listed]
