@@ -144,6 +144,39 @@ The new reference doesn't count toward an `:underflow`, so `x = x` is refused at
 and stack are as for a collection. A call that frees nothing took about 10 ns in a table of ten million
 objects (test/large_table.stet).
 
+## Slots by tag
+`slots_of` can't read the table, since the call is changing it. It's given the tag instead, so a runtime
+that uses the tag as an object's type needs no second copy of it.
+
+```stet
+import runtime/refcount { Header, Slot, release_collection }
+
+const array_tag = 1
+const string_tag = 2
+
+// An array's words are slots, and a string's aren't.
+fn slots_among(words: [Slot], tag: u32) -> [Slot] { if tag == array_tag { words } else { [] } }
+
+fn main() {
+  // Object 0 is an array that holds object 1. That's a string, whose one word happens to be 2.
+  words: List<List<Slot>> = [[1], [2], []]
+  var table = [Header(array_tag), Header(string_tag), Header(array_tag)]
+  var room = List.filled(table.size, 0)
+
+  listed = release_collection(
+    edit table,
+    [0],
+    (object, tag) => slots_among(words[object], tag),
+    edit room,
+  )
+  Console.print("that frees {room[..listed]}, and object 2 has a count of {table[2].count()}")
+}
+```
+
+```text
+that frees [0, 1], and object 2 has a count of 1
+```
+
 ## Breaking a cycle
 **An object whose slots are being assigned or cleared must be held from outside until those slots are
 written.** It already is if a variable reaches it, through references that are counted. If you found it

@@ -8,6 +8,7 @@ import refcount {
 
 const size = 10_000_000
 const calls = 1_000_000
+const string_tag = 2
 
 type Chain { table: List<Header>, links: List<Slot>, room: List<Int> }
 
@@ -20,13 +21,13 @@ fn Chain.new() -> Chain {
   }
 }
 
-// Each object holds one of the links, or nothing if the links stop short of it.
-fn link_of(object: Int, links: [Slot]) -> [Slot] {
-  if 0 <= object < links.size { links[object..object + 1] } else { [] }
+// Each object holds one of the links, or nothing if it's a string or the links stop short of it.
+fn link_of(object: Int, tag: u32, links: [Slot]) -> [Slot] {
+  if tag != string_tag and 0 <= object < links.size { links[object..object + 1] } else { [] }
 }
 
 fn Chain.release(edit self, slots: [Slot]) -> Int fails Refusal {
-  release_collection(edit @table, slots, (object, _) => link_of(object, @links), edit @room)
+  release_collection(edit @table, slots, (object, tag) => link_of(object, tag, @links), edit @room)
 }
 
 fn Chain.refusal(edit self, slots: [Slot]) -> Refusal? {
@@ -39,7 +40,7 @@ fn Chain.assign(edit self, old_value: Slot, new_value: Slot) -> Int fails Replac
     edit @table,
     old_value,
     new_value,
-    (object, _) => link_of(object, @links),
+    (object, tag) => link_of(object, tag, @links),
     edit @room,
   )
 }
@@ -144,7 +145,23 @@ fn run_replacements() {
   check(chain.table.all(header => header.count() == 2), "every count is still 2")
 }
 
+// Only its tag says that the last object's word isn't a slot.
+fn run_tags() {
+  var chain = Chain()
+  for object, edit header in chain.table {
+    header = Header(if object == size - 1 { string_tag } else { 1 })
+  }
+
+  timed("freeing a chain that ends in a string", () => {
+    check(chain.release([0]) == size, "every object is freed")
+  })
+
+  check(chain.room == List.filled_by(size, object => object), "they're listed in order")
+  check(chain.table.all(header => header.count() == 0), "every count is 0")
+}
+
 fn main() {
   run_collections()
   run_replacements()
+  run_tags()
 }

@@ -10,7 +10,7 @@ block() {
   sed -n "/^## $1\$/,/^## /p" README.md | sed -n "/^\`\`\`$2\$/,/^\`\`\`\$/p" | sed '1d;$d'
 }
 
-for section in Collections Assignment 'Breaking a cycle'; do
+for section in Collections Assignment 'Slots by tag' 'Breaking a cycle'; do
   # Inside its own project, the package is imported without a scope.
   block "$section" stet | sed 's|^import runtime/refcount|import refcount|' > "$folder/main.stet"
   block "$section" text > "$folder/expected"
