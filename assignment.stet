@@ -59,8 +59,16 @@ pub fn replace_slot(
     (refusal.site is :new_value) == not are_in_table([new_value], table.size)
   }
 
+  claim if succeeds {
+    are_freed_in_turn(room[..result], [old_value], before, slots_of)
+  }
+
   claim if fails refusal {
-    if refusal.problem is :no_room(_) { room.size < table.size }
+    if refusal.problem is :no_room(_) {
+      room.size < table.size
+    } else {
+      refusal.site is :new_value or asks_too_much([old_value], room, before, slots_of)
+    }
   }
 
   claim never allocates

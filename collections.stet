@@ -98,8 +98,13 @@ pub fn release_collection(
     has_released(table, before, slots + held_by(room[..result], before, slots_of))
   }
 
+  claim if succeeds { are_freed_in_turn(room[..result], slots, before, slots_of) }
   claim if fails refusal {
-    if refusal.problem is :no_room(_) { room.size < table.size }
+    if refusal.problem is :no_room(_) {
+      room.size < table.size
+    } else {
+      asks_too_much(slots, room, before, slots_of)
+    }
   }
 
   claim never allocates
@@ -130,8 +135,13 @@ inline fn release_sparing(
     has_released(table, before, slots + held_by(room[..result], before, slots_of))
   }
 
+  claim if succeeds { are_freed_in_turn(room[..result], slots, before, slots_of) }
   claim if fails refusal {
-    if refusal.problem is :no_room(_) { room.size < table.size }
+    if refusal.problem is :no_room(_) {
+      room.size < table.size
+    } else {
+      asks_too_much(slots, room, before, slots_of)
+    }
   }
 
   // The list doubles as the queue. Turn 0 is the collection's, and each listed object then has one.
@@ -146,6 +156,7 @@ inline fn release_sparing(
       == if turn == 0 { [] } else { slots + held_by(room[..turn - 1], before, slots_of) }
     invariant has_released(table, before, visited)
     invariant lists_the_freed(room[..listed], table, before, spared)
+    invariant are_freed_in_turn(room[..listed], slots, before, slots_of)
 
     // The table itself goes the same way as the plain version's copy.
     invariant listed == release_sparing_singly.after(turn).listed
@@ -157,20 +168,27 @@ inline fn release_sparing(
     prove if holder is some(object) { table[object].tag() == before[object].tag() }
     held = if holder is some(object) { slots_of(object, table[object].tag()) } else { slots }
     spec holders = room[..turn]
+    prove visited + held == slots + held_by(holders, before, slots_of)
     for position, slot in held {
       invariant turn <= listed <= room.size
       invariant every at in 0..listed { 0 <= room[at] < table.size }
       invariant room[..turn] == holders
       invariant has_released(table, before, visited + held[..position])
       invariant lists_the_freed(room[..listed], table, before, spared)
+      invariant are_freed_in_turn(room[..listed], slots, before, slots_of)
       invariant table == release_sparing_singly.after(turn, position).trial
       invariant room == release_sparing_singly.after(turn, position).room
       invariant listed == release_sparing_singly.after(turn, position).listed
 
       object = slot else continue
+      spec list = room[..listed]
+      prove uses_of(object, visited + held[..position]) < uses_of(object, visited + held)
       release_slot(edit table, object, spared, edit room, edit listed) catch obstacle {
         proof if obstacle is :no_room {
           list_is_short_of(object, room[..listed], table, before, spared)
+        } else {
+          prove not has_references_for(visited + held, before)
+          overdraws(turn, listed, slots, room, before, slots_of)
         }
 
         // A release never saturates a count, so a retain undoes it exactly.
@@ -195,6 +213,13 @@ inline fn release_sparing(
         }
 
         fail Refusal { problem: obstacle.problem(object, table), position, holder }
+      }
+
+      proof if listed > list.size {
+        prove room[..listed] == list + [object]
+        prove not before[object].is_saturated()
+          and 0 < before[object].count() <= uses_of(object, visited + held)
+        joins_in_turn(object, turn, list, slots, before, slots_of)
       }
     }
 
@@ -270,14 +295,14 @@ spec fn keeps_tags_and_immortals(table: [Header], before: [Header]) -> Bool {
   }
 }
 
-spec fn are_in_table(slots: [Slot], size: Int) -> Bool {
+internal spec fn are_in_table(slots: [Slot], size: Int) -> Bool {
   every slot in slots {
     if slot is some(number) { 0 <= number < size }
   }
 }
 
 // How many of the slots have this object.
-spec fn uses_of(object: Int, slots: [Slot]) -> Int {
+internal spec fn uses_of(object: Int, slots: [Slot]) -> Int {
   slots.count(slot => slot is some(number) and number == object)
 }
 
@@ -317,10 +342,95 @@ spec fn lists_the_freed(list: [Int], table: [Header], before: [Header], spared: 
 }
 
 // All the slots of these objects, in order, going by their tags in the table.
-spec fn held_by(objects: [Int], table: [Header], slots_of: SlotsOf) -> [Slot] {
+internal spec fn held_by(objects: [Int], table: [Header], slots_of: SlotsOf) -> [Slot] {
   last = objects.last() else return []
   earlier = held_by(objects[..objects.size - 1], table, slots_of)
   if 0 <= last < table.size { earlier + slots_of(last, table[last].tag()) } else { earlier }
+}
+
+// Whether each object was mortal, and lost all of its references to the slots and to the objects
+// before it.
+internal spec fn are_freed_in_turn(
+  list: [Int],
+  slots: [Slot],
+  table: [Header],
+  slots_of: SlotsOf,
+) -> Bool {
+  last = list.last() else return true
+  earlier = list[..list.size - 1]
+  are_freed_in_turn(earlier, slots, table, slots_of)
+    and 0 <= last < table.size
+    and not earlier.has(last)
+    and not table[last].is_saturated()
+    and 0 < table[last].count() <= uses_of(last, slots + held_by(earlier, table, slots_of))
+}
+
+// Whether the table has a reference for each of the slots.
+internal spec fn has_references_for(slots: [Slot], table: [Header]) -> Bool {
+  are_in_table(slots, table.size) and every object, header in table {
+    header.is_saturated() or uses_of(object, slots) <= header.count()
+  }
+}
+
+// Whether the slots, with those of some objects that they free, ask for a reference that the table
+// doesn't have. Those objects are at the start of the room.
+internal spec fn asks_too_much(
+  slots: [Slot],
+  room: [Int],
+  table: [Header],
+  slots_of: SlotsOf,
+) -> Bool {
+  any size in 0..=room.size {
+    are_freed_in_turn(room[..size], slots, table, slots_of)
+      and not has_references_for(slots + held_by(room[..size], table, slots_of), table)
+  }
+}
+
+// The objects that have had their turn show that a refused call asked too much.
+proof fn overdraws(
+  turn: Int,
+  listed: Int,
+  slots: [Slot],
+  room: [Int],
+  table: [Header],
+  slots_of: SlotsOf,
+) {
+  require 0 <= turn <= listed <= room.size
+  require are_freed_in_turn(room[..listed], slots, table, slots_of)
+  require not has_references_for(slots + held_by(room[..turn], table, slots_of), table)
+  claim asks_too_much(slots, room, table, slots_of)
+  decreases listed
+
+  if listed > turn {
+    prove room[..listed][..listed - 1] == room[..listed - 1]
+    overdraws(turn, listed - 1, slots, room, table, slots_of)
+  }
+}
+
+// An object that lost its last reference during a turn can go at the end of the list.
+proof fn joins_in_turn(
+  object: Int,
+  turn: Int,
+  list: [Int],
+  slots: [Slot],
+  table: [Header],
+  slots_of: SlotsOf,
+) {
+  require 0 <= turn <= list.size, are_freed_in_turn(list, slots, table, slots_of)
+  require 0 <= object < table.size, not list.has(object), not table[object].is_saturated()
+  require 0
+    < table[object].count()
+    <= uses_of(object, slots + held_by(list[..turn], table, slots_of))
+  claim are_freed_in_turn(list + [object], slots, table, slots_of)
+  decreases list.size - turn
+
+  if turn < list.size {
+    prove list[..turn + 1][..turn] == list[..turn]
+    joins_in_turn(object, turn + 1, list, slots, table, slots_of)
+  } else {
+    prove list[..turn] == list
+    prove (list + [object])[..list.size] == list
+  }
 }
 
 // While an object still has a reference, the list is shorter than the table.

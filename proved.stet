@@ -1,7 +1,12 @@
 // Laws about several calls together, which say that the harms a runtime fears never happen. The
 // package's users can't import this file.
 
-import ./refcount { Amount, Header, Verdict, max_count }
+import ./refcount {
+  Amount, Header, Slot, SlotsOf, Verdict, are_freed_in_turn, are_in_table, asks_too_much,
+  has_references_for, held_by, max_count, release_collection, replace_slot, uses_of,
+}
+
+part runtime_laws, proofs/runtime_lemmas
 
 // A runtime that stores a header as a raw word can always read it back.
 pub proof fn stored_word_reads_back(header: Header) {
