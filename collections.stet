@@ -401,10 +401,7 @@ proof fn overdraws(
   claim asks_too_much(slots, room, table, slots_of)
   decreases listed
 
-  if listed > turn {
-    prove room[..listed][..listed - 1] == room[..listed - 1]
-    overdraws(turn, listed - 1, slots, room, table, slots_of)
-  }
+  if listed > turn { overdraws(turn, listed - 1, slots, room, table, slots_of) }
 }
 
 // An object that lost its last reference during a turn can go at the end of the list.
@@ -425,11 +422,7 @@ proof fn joins_in_turn(
   decreases list.size - turn
 
   if turn < list.size {
-    prove list[..turn + 1][..turn] == list[..turn]
     joins_in_turn(object, turn + 1, list, slots, table, slots_of)
-  } else {
-    prove list[..turn] == list
-    prove (list + [object])[..list.size] == list
   }
 }
 

@@ -12,9 +12,7 @@ pub fn retains(edit table: [Header], roots: [Slot], fields: [List<Slot>], object
   claim counts_are_right(table, roots + [object], fields)
   claim is_path([object], roots + [object], table, fields)
 
-  spec before = old table
   table[object].retain()
-  proof loses_the_freed([], table, before, fields)
 }
 
 // The last step in breaking a cycle, or dropping any other roots.

@@ -56,8 +56,6 @@ proof fn counts_held_by(
   if list.last() is some(last) {
     earlier = list[..list.size - 1]
     counts_held_by(earlier, slots, table, fields, slots_of)
-    prove list == earlier + [last]
-    prove held_by(list, table, slots_of) == held_by(earlier, table, slots_of) + fields[last]
     prove every object in 0..table.size {
       held_by_some(object, list, fields)
         == held_by_some(object, earlier, fields) + uses_in(last, object, fields)
@@ -86,17 +84,13 @@ proof fn spares_the_path(
     earlier = list[..list.size - 1]
     spares_the_path(earlier, slots, path, roots, table, fields, slots_of)
     counts_held_by(earlier, slots, table, fields, slots_of)
-    prove list == earlier + [last]
     if path.find(last) is some(at) {
       adds_a_holder(last, holder, earlier, fields)
-      prove table[last].count() <= held_by_some(last, earlier + [holder], fields)
       is_among_the_live(last, earlier + [holder], table, fields)
       if at > 0 {
         adds_a_holder(last, path[at - 1], earlier + [holder], fields)
         is_among_the_live(last, earlier + [holder] + [path[at - 1]], table, fields)
       }
-
-      prove false
     }
   }
 }
