@@ -1,5 +1,5 @@
 // Laws about a runtime that follows the README. Each starts from any heap whose counts are right,
-// and says that the step isn't refused and leaves them right, so they hold over any run of steps.
+// and says that the step isn't refused and leaves them right, so they hold over any run of them.
 //
 // `fields` has each object's slots. `roots` has the references from outside the heap, which are the
 // runtime's variables and the objects that it has retained.
@@ -11,6 +11,7 @@ pub fn retains(edit table: [Header], roots: [Slot], fields: [List<Slot>], object
   proved require counts_are_right(table, roots, fields), is_live(object, table)
   claim counts_are_right(table, roots + [object], fields)
   claim is_path([object], roots + [object], table, fields)
+  claim never panics
 
   table[object].retain()
 }
@@ -51,6 +52,7 @@ pub fn assigns_a_variable(
   proved require gives(slots_of, table, fields), room.size >= table.size
   proved require 0 <= variable < roots.size, if value is some(object) { is_live(object, table) }
   claim succeeds and counts_are_right(table, roots, fields)
+  claim roots == (old roots).with_item_at(variable, value)
 
   spec before = old table
   old_value = roots[variable]
@@ -81,6 +83,7 @@ pub fn assigns_a_field(
   proved require 0 <= field < fields[path[path.size - 1]].size,
     if value is some(object) { is_live(object, table) }
   claim succeeds and counts_are_right(table, roots, fields)
+  claim fields[path[path.size - 1]][field] == value
 
   spec before = old table
   holder = path[path.size - 1]
@@ -110,6 +113,7 @@ pub fn clears(
   proved require gives(slots_of, table, fields), room.size >= table.size
   proved require path.size > 0, is_path(path, roots, table, fields)
   claim succeeds and counts_are_right(table, roots, fields)
+  claim every slot in fields[path[path.size - 1]] { slot is none }
 
   spec before = old table
   holder = path[path.size - 1]
