@@ -251,11 +251,21 @@ For every collection and replacement, with any table, room and `slots_of`:
   object gains a reference for each slot that has it, until it saturates.
 - An accepted release takes a reference from each mortal object for each slot that has it, in the
   collection or in a listed object. An accepted replacement does the same with its old value as the
-  collection, and its new object gains a reference, which may saturate it.
+  collection, and its new object gains a reference, which may saturate it. A listed object's slots are
+  what `slots_of` gives for its number and the tag in its header.
 - The list has exactly the objects that had references before the call and have none after it, each
   once. Room for as many objects as the table has is always enough.
 - A replacement is refused at the new value exactly when that isn't in the table. If it's accepted, the
   new object isn't listed, and is left immortal or with at least one reference.
+
+For a runtime whose counts are right, whose `slots_of` gives each live object's real slots for the tag in
+its header, and that gives room for the whole table (runtime_laws.stet):
+- It's never refused when it drops references that it holds from outside, or assigns none or a live
+  object to a variable. Nor is it when it makes such an assignment to an object's slot, or clears an
+  object, that it has retained or that a variable reaches. So it can break any cycle by the steps above.
+- After each of those steps, and after retaining a live object, every mortal object's count is still
+  the number of references from outside and from live objects' slots. So the list has exactly the
+  objects that the step left with nothing holding them.
 
 ### Where the proofs stop
 - They don't show that a runtime makes one call for each reference that it gains or drops, frees what
@@ -275,7 +285,7 @@ For every collection and replacement, with any table, room and `slots_of`:
 - That a call on a header takes constant time, by bulk calls that would take hours if they went one
   reference at a time.
 - The time and stack of a collection or a replacement, on ten million objects.
-- Which objects `slots_of` is asked about.
+- Which objects `slots_of` is asked about, and that it's never also asked with another tag.
 
 Tests also compare runs of calls with independent models, play a runtime that assigns and clears at
 random, in cycles too, and checks every count, walk a count from 1 to the top and from just below it
