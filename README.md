@@ -258,8 +258,8 @@ For every collection and replacement, with any table, room and `slots_of`:
 - A replacement is refused at the new value exactly when that isn't in the table. If it's accepted, the
   new object isn't listed, and is left immortal or with at least one reference.
 
-For a runtime whose counts are right, whose `slots_of` gives each live object's real slots for the tag in
-its header, and that gives room for the whole table (runtime_laws.stet):
+For a runtime whose counts are right, whose `slots_of` gives each live object's real slots for the tag
+in its header, and that gives room for the whole table (runtime_laws.stet):
 - It's never refused when it drops references that it holds from outside, or assigns none or a live
   object to a variable. Nor is it when it makes such an assignment to an object's slot, or clears an
   object, that it has retained or that a variable reaches. So it can break any cycle by the steps above.
