@@ -107,6 +107,13 @@ test "a bulk release says to free the object only when it removes the last refer
   expect header.word == 0x0000_0007_0000_0000
 }
 
+test "releasing what a bulk retain added keeps the object, until one more release" {
+  var header = Header(3)
+  header.retain_many(1000)
+  expect header.release_many(1000) == :keep and header.count() == 1
+  expect header.release() == :free
+}
+
 test "a bulk release of too many removes none" {
   n = each(4, 5, 0x8000_0003, 0x1_0000_0003, Int.max_value())
   var header = header_of(0x0000_0007_0000_0003)

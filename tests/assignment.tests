@@ -64,6 +64,15 @@ test "an immortal old object stays as it was, and a new one can saturate" {
   expect table == [immortal, Header(8), header_of(0x0000_0009_ffff_ffff)]
 }
 
+test "an immortal new object with a count of 0 is never changed or refused" {
+  immortal = header_of(0x0000_0008_8000_0000)
+  var table = [Header(7), immortal]
+  expect assign(edit table, 0, 1, [[1]]) == [0]
+  expect table == table_of([0]) + [immortal]
+  expect assign(edit table, 1, 1, [[1]], room_size: 0) == []
+  expect table == table_of([0]) + [immortal]
+}
+
 test "replacing an object with itself changes nothing, and needs no room" {
   count = each(1, 2, max_count - 1)
   var table = table_of([count, 1])
@@ -100,6 +109,18 @@ test "a new object at zero is revived, and what it holds gains nothing" {
   var table = table_of([0, 1])
   expect assign(edit table, none, 0, [[1]]) == []
   expect table == table_of([1, 1])
+}
+
+// This is the harm that the README warns of. Something else still holds object 1 at the end.
+test "reviving a freed object releases its slots a second time" {
+  var table = table_of([1, 2])
+  holdings: List<List<Slot>> = [[1]]
+  expect assign(edit table, 0, none, holdings) == [0]
+  expect table == table_of([0, 1])
+  expect assign(edit table, none, 0, holdings) == []
+  expect table == table_of([1, 1])
+  expect assign(edit table, 0, none, holdings) == [0, 1]
+  expect table == table_of([0, 0])
 }
 
 test "the new reference doesn't make up for one that the object never had" {

@@ -73,6 +73,36 @@ test "a release is refused at its first problem, and removes nothing" {
   expect table == table_of([1, 2, 1])
 }
 
+test "a slot's problem comes before a later one's, even with no room at all" {
+  var table = table_of([1, 0])
+  expect release(edit table, [0, 9], room_size: 0) fails Refusal {
+    problem: :no_room(0),
+    position: 0,
+    holder: none,
+  }
+
+  expect table == table_of([1, 0])
+
+  expect release(edit table, [1, 0], room_size: 0) fails Refusal {
+    problem: underflow(1, 0, 1),
+    position: 0,
+    holder: none,
+  }
+
+  expect table == table_of([1, 0])
+}
+
+test "an underflow counts what the collection and its freed objects asked together" {
+  var table = table_of([1, 3])
+  expect release(edit table, [1, 0], [[1, 1, 1]]) fails Refusal {
+    problem: underflow(1, 3, 4),
+    position: 2,
+    holder: 0,
+  }
+
+  expect table == table_of([1, 3])
+}
+
 test "a nested release needs room for each object that it frees" {
   var table = table_of([1, 1, 1, 2, 2])
   holdings: List<List<Slot>> = [[2, none, 3], [3, 4], [], [], [99]]
@@ -118,6 +148,35 @@ test "undoing a release doesn't saturate a count that was just below the top" {
   }
 
   expect table == table_of([2_147_483_646])
+}
+
+test "a refusal several objects deep gives back what each of them released" {
+  immortal = header_of(0x0000_000b_8000_0001)
+  start = table_of([1, 1, 1, 2_147_483_646]) + [immortal]
+  var table = copy start
+  expect release(edit table, [0], [[3, 1, 4], [4, 3, 2], [3, none, 9]]) fails Refusal {
+    problem: :not_in_table(9),
+    position: 2,
+    holder: 2,
+  }
+
+  expect table == start and not table[3].is_saturated()
+
+  expect release(edit table, [0], [[3, 1, 4], [4, 3, 2], [3, none]]) == [0, 1, 2]
+  expect table == table_of([0, 0, 0, 2_147_483_643]) + [immortal]
+}
+
+test "the table and the room can be slices of longer lists" {
+  var headers = table_of([1, 1, 1, 1]), places: List<Int> = [-1, -1, -1, -1]
+  expect release_collection(
+    edit headers[1..3],
+    [1, 2],
+    (_, _) => [],
+    edit places[1..3],
+  ) fails Refusal { problem: :not_in_table(2), position: 1, holder: none }
+
+  expect release_collection(edit headers[1..3], [1, 0], (_, _) => [], edit places[1..3]) == 2
+  expect headers == table_of([1, 0, 0, 1]) and places == [-1, 1, 0, -1]
 }
 
 test "the slots of an object that stays are never looked at" {

@@ -50,6 +50,19 @@ test "breaking a cycle is refused if the object isn't held" {
   expect table == table_of([1, 1])
 }
 
+test "an object that holds itself has to be held too" {
+  var table = table_of([1])
+  expect assign(edit table, 0, none, [[0]]) fails ReplaceRefusal {
+    problem: underflow(0, 1, 2),
+    site: :held(0, 0),
+  }
+
+  table[0].retain()
+  expect assign(edit table, 0, none, [[0]]) == []
+  expect table == table_of([1])
+  expect release(edit table, [0], [[none]]) == [0]
+}
+
 test "releasing a held object after a refusal leaves the cycle as it was" {
   var table = table_of([1, 1])
   holdings: List<List<Slot>> = [[1], [0]]
