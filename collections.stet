@@ -99,14 +99,7 @@ pub fn release_collection(
   }
 
   claim if succeeds { are_freed_in_turn(room[..result], slots, before, slots_of) }
-  claim if fails refusal {
-    if refusal.problem is :no_room(_) {
-      room.size < table.size
-    } else {
-      asks_too_much(slots, room, before, slots_of)
-    }
-  }
-
+  claim if fails refusal { has_cause(refusal.problem, slots, room, before, slots_of) }
   claim never allocates
   claim never frees
 
@@ -115,6 +108,9 @@ pub fn release_collection(
 
 // Releases a collection, but doesn't list the `spared` object or look at its slots, even if its
 // count falls to zero. The caller is about to give that object another reference.
+//
+// It's inline so that a replacement gets a copy that's made for one slot. Sharing a copy with
+// `release_collection` costs a replacement that frees nothing two thirds more instructions.
 inline fn release_sparing(
   edit table: [Header],
   slots: [Slot],
@@ -125,43 +121,27 @@ inline fn release_sparing(
   spec before = old table
 
   claim same as release_sparing_singly
-  claim keeps_tags_and_immortals(table, before)
-  claim if fails { table == before }
   claim if succeeds {
-    0 <= result <= room.size and lists_the_freed(room[..result], table, before, spared)
+    0 <= result <= room.size and is_finished(table, before, slots, room[..result], spared, slots_of)
   }
 
-  claim if succeeds {
-    has_released(table, before, slots + held_by(room[..result], before, slots_of))
-  }
-
-  claim if succeeds { are_freed_in_turn(room[..result], slots, before, slots_of) }
   claim if fails refusal {
-    if refusal.problem is :no_room(_) {
-      room.size < table.size
-    } else {
-      asks_too_much(slots, room, before, slots_of)
-    }
+    table == before and has_cause(refusal.problem, slots, room, before, slots_of)
   }
 
   // The list doubles as the queue. Turn 0 is the collection's, and each listed object then has one.
   var listed: Size = 0, turn: Size = 0
   spec var visited: [Slot] = []
   while turn <= listed {
+    spec plain = release_sparing_singly.after(turn)
+
     invariant listed <= room.size and turn <= listed + 1
+    invariant visited == visited_before(turn, slots, room, before, slots_of)
+    invariant is_partway(table, before, slots, visited, room[..listed], spared, slots_of)
+    invariant table == plain.trial and room == plain.room and listed == plain.listed
+
+    // This, and its copy below, only save the bounds check on reading a listed object's tag.
     invariant every at in 0..listed { 0 <= room[at] < table.size }
-
-    // The table is short of exactly the visited slots, which is why retaining them restores it.
-    invariant visited
-      == if turn == 0 { [] } else { slots + held_by(room[..turn - 1], before, slots_of) }
-    invariant has_released(table, before, visited)
-    invariant lists_the_freed(room[..listed], table, before, spared)
-    invariant are_freed_in_turn(room[..listed], slots, before, slots_of)
-
-    // The table itself goes the same way as the plain version's copy.
-    invariant listed == release_sparing_singly.after(turn).listed
-    invariant room == release_sparing_singly.after(turn).room
-    invariant table == release_sparing_singly.after(turn).trial
     decreases room.size + 1 - turn
 
     holder = if turn == 0 { none } else { room[turn - 1] }
@@ -170,56 +150,25 @@ inline fn release_sparing(
     spec holders = room[..turn]
     prove visited + held == slots + held_by(holders, before, slots_of)
     for position, slot in held {
-      invariant turn <= listed <= room.size
+      spec so_far = visited + held[..position]
+      spec step = release_sparing_singly.after(turn, position)
+
+      invariant turn <= listed <= room.size and room[..turn] == holders
+      invariant is_partway(table, before, slots, so_far, room[..listed], spared, slots_of)
+      invariant table == step.trial and room == step.room and listed == step.listed
       invariant every at in 0..listed { 0 <= room[at] < table.size }
-      invariant room[..turn] == holders
-      invariant has_released(table, before, visited + held[..position])
-      invariant lists_the_freed(room[..listed], table, before, spared)
-      invariant are_freed_in_turn(room[..listed], slots, before, slots_of)
-      invariant table == release_sparing_singly.after(turn, position).trial
-      invariant room == release_sparing_singly.after(turn, position).room
-      invariant listed == release_sparing_singly.after(turn, position).listed
 
       object = slot else continue
-      spec list = room[..listed]
-      prove uses_of(object, visited + held[..position]) < uses_of(object, visited + held)
+      spec done = visited + held[..position]
+      prove uses_of(object, done) < uses_of(object, visited + held)
+      proof covers_a_slot(object, turn, listed, done, table, before, slots, room, spared, slots_of)
       release_slot(edit table, object, spared, edit room, edit listed) catch obstacle {
-        proof if obstacle is :no_room {
-          list_is_short_of(object, room[..listed], table, before, spared)
-        } else {
-          prove not has_references_for(visited + held, before)
-          overdraws(turn, listed, slots, room, before, slots_of)
-        }
-
-        // A release never saturates a count, so a retain undoes it exactly.
         retain_slots(edit table, held[..position])
         if turn > 0 {
-          for at, earlier in reverse room[..turn - 1] {
-            invariant has_released(table, before, slots + held_by(room[..at], before, slots_of))
-
-            undone = slots_of(earlier, table[earlier].tag())
-            prove table[earlier].tag() == before[earlier].tag()
-            prove held_by(room[..at + 1], before, slots_of)
-              == held_by(room[..at], before, slots_of) + undone
-            prove has_released(
-              table,
-              before,
-              slots + held_by(room[..at], before, slots_of) + undone,
-            )
-            retain_slots(edit table, undone)
-          }
-
-          retain_slots(edit table, slots)
+          undo_turns(edit table, slots, room[..turn - 1], slots_of, proof_only(before))
         }
 
         fail Refusal { problem: obstacle.problem(object, table), position, holder }
-      }
-
-      proof if listed > list.size {
-        prove room[..listed] == list + [object]
-        prove not before[object].is_saturated()
-          and 0 < before[object].count() <= uses_of(object, visited + held)
-        joins_in_turn(object, turn, list, slots, before, slots_of)
       }
     }
 
@@ -228,6 +177,37 @@ inline fn release_sparing(
   }
 
   listed
+}
+
+// Gives back what was released from the collection's slots and from those of the holders. A release
+// never saturates a count, so a retain undoes it exactly.
+//
+// It's inline so that its caller's invariants save its bounds checks too.
+inline fn undo_turns(
+  edit table: [Header],
+  slots: [Slot],
+  holders: [Int],
+  slots_of: SlotsOf,
+  before: ProofOnly<List<Header>>,
+) {
+  proved require before.size == table.size, every holder in holders { 0 <= holder < table.size }
+  proved require has_released(table, before, slots + held_by(holders, before, slots_of))
+  claim table == before
+
+  // Any order would restore the counts. In reverse, each pass leaves the table as it was before one
+  // of the turns, so the proof can describe it just as it does on the way forward.
+  for at, holder in reverse holders {
+    invariant has_released(table, before, slots + held_by(holders[..at], before, slots_of))
+
+    held = slots_of(holder, table[holder].tag())
+    prove table[holder].tag() == before[holder].tag()
+    prove held_by(holders[..at + 1], before, slots_of)
+      == held_by(holders[..at], before, slots_of) + held
+    prove has_released(table, before, slots + held_by(holders[..at], before, slots_of) + held)
+    retain_slots(edit table, held)
+  }
+
+  retain_slots(edit table, slots)
 }
 
 // A Problem without its numbers, since an object's count isn't known until the call is undone.
@@ -245,7 +225,7 @@ fn release_slot(
   require listed <= room.size
   claim old listed <= listed <= room.size
 
-  // With the caller's invariants, this saves a bounds check on reading each listed object's tag.
+  // This keeps the two invariants in `release_sparing` that save a bounds check.
   claim every at in 0..listed {
     if at < old listed { room[at] == (old room)[at] } else { 0 <= room[at] < table.size }
   }
@@ -384,6 +364,104 @@ internal spec fn asks_too_much(
     are_freed_in_turn(room[..size], slots, table, slots_of)
       and not has_references_for(slots + held_by(room[..size], table, slots_of), table)
   }
+}
+
+// The slots that a release has visited when it comes to this turn.
+spec fn visited_before(
+  turn: Int,
+  slots: [Slot],
+  room: [Int],
+  table: [Header],
+  slots_of: SlotsOf,
+) -> [Slot] {
+  require 0 <= turn <= room.size + 1
+
+  if turn == 0 { [] } else { slots + held_by(room[..turn - 1], table, slots_of) }
+}
+
+// Whether a release of `slots` is right so far. The table is short of exactly the visited slots,
+// and the list has the objects that those freed.
+spec fn is_partway(
+  table: [Header],
+  before: [Header],
+  slots: [Slot],
+  visited: [Slot],
+  list: [Int],
+  spared: Slot,
+  slots_of: SlotsOf,
+) -> Bool {
+  has_released(table, before, visited)
+    and lists_the_freed(list, table, before, spared)
+    and are_freed_in_turn(list, slots, before, slots_of)
+}
+
+// Whether a release of `slots` is right, and every listed object has had its turn.
+spec fn is_finished(
+  table: [Header],
+  before: [Header],
+  slots: [Slot],
+  list: [Int],
+  spared: Slot,
+  slots_of: SlotsOf,
+) -> Bool {
+  is_partway(table, before, slots, slots + held_by(list, before, slots_of), list, spared, slots_of)
+}
+
+// Whether a release of `slots` had reason to be refused with this problem.
+spec fn has_cause(
+  problem: Problem,
+  slots: [Slot],
+  room: [Int],
+  table: [Header],
+  slots_of: SlotsOf,
+) -> Bool {
+  if problem is :no_room(_) {
+    room.size < table.size
+  } else {
+    asks_too_much(slots, room, table, slots_of)
+  }
+}
+
+// The next slot of this turn has the object. If that has no reference to give, the call asked too
+// much. If it has just one, it can join the list, which a room as large as the table has space for.
+proof fn covers_a_slot(
+  object: Int,
+  turn: Int,
+  listed: Int,
+  visited: [Slot],
+  table: [Header],
+  before: [Header],
+  slots: [Slot],
+  room: [Int],
+  spared: Slot,
+  slots_of: SlotsOf,
+) {
+  spec list = room[..listed]
+  spec asked = slots + held_by(room[..turn], before, slots_of)
+
+  require 0 <= turn <= listed <= room.size
+  require is_partway(table, before, slots, visited, list, spared, slots_of)
+  require uses_of(object, visited) < uses_of(object, asked)
+
+  claim if not (0 <= object < table.size) or is_mortal_at(0, object, table) {
+    asks_too_much(slots, room, before, slots_of)
+  }
+
+  claim if is_mortal_at(1, object, table) {
+    listed < table.size and are_freed_in_turn(list + [object], slots, before, slots_of)
+  }
+
+  if is_mortal_at(1, object, table) {
+    list_is_short_of(object, room[..listed], table, before, spared)
+    prove room[..listed][..turn] == room[..turn]
+    joins_in_turn(object, turn, room[..listed], slots, before, slots_of)
+  } else if not (0 <= object < table.size) or is_mortal_at(0, object, table) {
+    overdraws(turn, listed, slots, room, before, slots_of)
+  }
+}
+
+spec fn is_mortal_at(count: Int, object: Int, table: [Header]) -> Bool {
+  0 <= object < table.size and not table[object].is_saturated() and table[object].count() == count
 }
 
 // The objects that have had their turn show that a refused call asked too much.
