@@ -93,14 +93,3 @@ pub fn replace_slot(
   if new_value is some(object) { table[object].retain() }
   listed
 }
-
-// Whether the table is the one from before, less a reference for each of the released slots, and
-// with one more for the new value.
-spec fn has_replaced(table: [Header], before: [Header], released: [Slot], new_value: Slot) -> Bool {
-  table.size == before.size
-    and are_in_table(released, table.size)
-    and every object in 0..table.size {
-      gained = if new_value == object { 1 } else { 0 }
-      has_gained(table[object], before[object], gained - uses_of(object, released))
-    }
-}

@@ -268,253 +268,3 @@ fn retain_slots(edit table: [Header], slots: [Slot]) {
     if slot is some(object) { table[object].retain() }
   }
 }
-
-spec fn keeps_tags_and_immortals(table: [Header], before: [Header]) -> Bool {
-  table.size == before.size and every object, header in before {
-    table[object].tag() == header.tag() and (not header.is_saturated() or table[object] == header)
-  }
-}
-
-internal spec fn are_in_table(slots: [Slot], size: Int) -> Bool {
-  every slot in slots {
-    if slot is some(number) { 0 <= number < size }
-  }
-}
-
-// How many of the slots have this object.
-internal spec fn uses_of(object: Int, slots: [Slot]) -> Int {
-  slots.count(slot => slot is some(number) and number == object)
-}
-
-// Whether a header is the one from before, with n more references.
-spec fn has_gained(header: Header, before: Header, n: Int) -> Bool {
-  if before.is_saturated() { return header == before }
-  header.tag() == before.tag()
-    and header.count() == min(before.count() + n, max_count)
-    and header.is_saturated() == (header.count() == max_count)
-}
-
-// Whether a header is the one from before, with n fewer references.
-spec fn has_lost(header: Header, before: Header, n: Int) -> Bool {
-  if before.is_saturated() { return header == before }
-  header.tag() == before.tag()
-    and header.count() == before.count() - n
-    and not header.is_saturated()
-}
-
-// Whether the table is the one from before, less a reference for each of the slots.
-spec fn has_released(table: [Header], before: [Header], slots: [Slot]) -> Bool {
-  table.size == before.size and are_in_table(slots, table.size) and every object in 0..table.size {
-    has_lost(table[object], before[object], uses_of(object, slots))
-  }
-}
-
-// Whether the list has each object that lost its last reference once, unless it's spared, and
-// nothing else.
-spec fn lists_the_freed(list: [Int], table: [Header], before: [Header], spared: Slot) -> Bool {
-  table.size == before.size
-    and list.all_distinct(object => object)
-    and (every object in list { 0 <= object < table.size })
-    and every object in 0..table.size {
-      list.has(object)
-        == (spared != object and before[object].count() > 0 and table[object].count() == 0)
-    }
-}
-
-// All the slots of these objects, in order, going by their tags in the table.
-internal spec fn held_by(objects: [Int], table: [Header], slots_of: SlotsOf) -> [Slot] {
-  last = objects.last() else return []
-  earlier = held_by(objects[..objects.size - 1], table, slots_of)
-  if 0 <= last < table.size { earlier + slots_of(last, table[last].tag()) } else { earlier }
-}
-
-// Whether each object was mortal, and lost all of its references to the slots and to the objects
-// before it.
-internal spec fn are_freed_in_turn(
-  list: [Int],
-  slots: [Slot],
-  table: [Header],
-  slots_of: SlotsOf,
-) -> Bool {
-  last = list.last() else return true
-  earlier = list[..list.size - 1]
-  are_freed_in_turn(earlier, slots, table, slots_of)
-    and 0 <= last < table.size
-    and not earlier.has(last)
-    and not table[last].is_saturated()
-    and 0 < table[last].count() <= uses_of(last, slots + held_by(earlier, table, slots_of))
-}
-
-// Whether the table has a reference for each of the slots.
-internal spec fn has_references_for(slots: [Slot], table: [Header]) -> Bool {
-  are_in_table(slots, table.size) and every object, header in table {
-    header.is_saturated() or uses_of(object, slots) <= header.count()
-  }
-}
-
-// Whether the slots, with those of some objects that they free, ask for a reference that the table
-// doesn't have. Those objects are at the start of the room.
-internal spec fn asks_too_much(
-  slots: [Slot],
-  room: [Int],
-  table: [Header],
-  slots_of: SlotsOf,
-) -> Bool {
-  any size in 0..=room.size {
-    are_freed_in_turn(room[..size], slots, table, slots_of)
-      and not has_references_for(slots + held_by(room[..size], table, slots_of), table)
-  }
-}
-
-// The slots that a release has visited when it comes to this turn.
-spec fn visited_before(
-  turn: Int,
-  slots: [Slot],
-  room: [Int],
-  table: [Header],
-  slots_of: SlotsOf,
-) -> [Slot] {
-  require 0 <= turn <= room.size + 1
-
-  if turn == 0 { [] } else { slots + held_by(room[..turn - 1], table, slots_of) }
-}
-
-// Whether a release of `slots` is right so far. The table is short of exactly the visited slots,
-// and the list has the objects that those freed.
-spec fn is_partway(
-  table: [Header],
-  before: [Header],
-  slots: [Slot],
-  visited: [Slot],
-  list: [Int],
-  spared: Slot,
-  slots_of: SlotsOf,
-) -> Bool {
-  has_released(table, before, visited)
-    and lists_the_freed(list, table, before, spared)
-    and are_freed_in_turn(list, slots, before, slots_of)
-}
-
-// Whether a release of `slots` is right, and every listed object has had its turn.
-spec fn is_finished(
-  table: [Header],
-  before: [Header],
-  slots: [Slot],
-  list: [Int],
-  spared: Slot,
-  slots_of: SlotsOf,
-) -> Bool {
-  is_partway(table, before, slots, slots + held_by(list, before, slots_of), list, spared, slots_of)
-}
-
-// Whether a release of `slots` had reason to be refused with this problem.
-spec fn has_cause(
-  problem: Problem,
-  slots: [Slot],
-  room: [Int],
-  table: [Header],
-  slots_of: SlotsOf,
-) -> Bool {
-  if problem is :no_room(_) {
-    room.size < table.size
-  } else {
-    asks_too_much(slots, room, table, slots_of)
-  }
-}
-
-// The next slot of this turn has the object. If that has no reference to give, the call asked too
-// much. If it has just one, it can join the list, which a room as large as the table has space for.
-proof fn covers_a_slot(
-  object: Int,
-  turn: Int,
-  listed: Int,
-  visited: [Slot],
-  table: [Header],
-  before: [Header],
-  slots: [Slot],
-  room: [Int],
-  spared: Slot,
-  slots_of: SlotsOf,
-) {
-  spec list = room[..listed]
-  spec asked = slots + held_by(room[..turn], before, slots_of)
-
-  require 0 <= turn <= listed <= room.size
-  require is_partway(table, before, slots, visited, list, spared, slots_of)
-  require uses_of(object, visited) < uses_of(object, asked)
-
-  claim if not (0 <= object < table.size) or is_mortal_at(0, object, table) {
-    asks_too_much(slots, room, before, slots_of)
-  }
-
-  claim if is_mortal_at(1, object, table) {
-    listed < table.size and are_freed_in_turn(list + [object], slots, before, slots_of)
-  }
-
-  if is_mortal_at(1, object, table) {
-    list_is_short_of(object, room[..listed], table, before, spared)
-    prove room[..listed][..turn] == room[..turn]
-    joins_in_turn(object, turn, room[..listed], slots, before, slots_of)
-  } else if not (0 <= object < table.size) or is_mortal_at(0, object, table) {
-    overdraws(turn, listed, slots, room, before, slots_of)
-  }
-}
-
-spec fn is_mortal_at(count: Int, object: Int, table: [Header]) -> Bool {
-  0 <= object < table.size and not table[object].is_saturated() and table[object].count() == count
-}
-
-// The objects that have had their turn show that a refused call asked too much.
-proof fn overdraws(
-  turn: Int,
-  listed: Int,
-  slots: [Slot],
-  room: [Int],
-  table: [Header],
-  slots_of: SlotsOf,
-) {
-  require 0 <= turn <= listed <= room.size
-  require are_freed_in_turn(room[..listed], slots, table, slots_of)
-  require not has_references_for(slots + held_by(room[..turn], table, slots_of), table)
-  claim asks_too_much(slots, room, table, slots_of)
-  decreases listed
-
-  if listed > turn { overdraws(turn, listed - 1, slots, room, table, slots_of) }
-}
-
-// An object that lost its last reference during a turn can go at the end of the list.
-proof fn joins_in_turn(
-  object: Int,
-  turn: Int,
-  list: [Int],
-  slots: [Slot],
-  table: [Header],
-  slots_of: SlotsOf,
-) {
-  require 0 <= turn <= list.size, are_freed_in_turn(list, slots, table, slots_of)
-  require 0 <= object < table.size, not list.has(object), not table[object].is_saturated()
-  require 0
-    < table[object].count()
-    <= uses_of(object, slots + held_by(list[..turn], table, slots_of))
-  claim are_freed_in_turn(list + [object], slots, table, slots_of)
-  decreases list.size - turn
-
-  if turn < list.size {
-    joins_in_turn(object, turn + 1, list, slots, table, slots_of)
-  }
-}
-
-// While an object still has a reference, the list is shorter than the table.
-proof fn list_is_short_of(
-  object: Int,
-  list: [Int],
-  table: [Header],
-  before: [Header],
-  spared: Slot,
-) {
-  require lists_the_freed(list, table, before, spared)
-  require 0 <= object < table.size, table[object].count() > 0
-  claim list.size < table.size
-
-  pigeonhole_in_range(list + [object], each => each, 0, table.size)
-}

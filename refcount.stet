@@ -12,7 +12,7 @@ must be proved
 must not panic
 must terminate
 
-part assignment, collections, plain
+part assignment, collections, plain, vocabulary, proofs/release_lemmas
 
 // The top of the count's field. A count that reaches this is saturated.
 pub const max_count = 0x7fff_ffff
