@@ -44,7 +44,12 @@ pub fn replace_slot(
   }
 
   claim if succeeds {
-    has_replaced(table, before, [old_value] + held_by(room[..result], before, slots_of), new_value)
+    has_replaced(
+      table,
+      before,
+      [old_value] + slots_held_by(room[..result], before, slots_of),
+      new_value,
+    )
   }
 
   // The slot is never left holding an object that's freed.

@@ -48,7 +48,7 @@ pub fn retain_collection(edit table: [Header], slots: [Slot]) fails Refusal {
   claim if fails { table == before }
   claim if succeeds {
     every object in 0..table.size {
-      has_gained(table[object], before[object], uses_of(object, slots))
+      has_changed_by(table[object], before[object], uses_of(object, slots))
     }
   }
 
@@ -60,7 +60,7 @@ pub fn retain_collection(edit table: [Header], slots: [Slot]) fails Refusal {
     spec trial = retain_collection_singly.after(position).trial
 
     invariant trial.size == table.size and every object in 0..table.size {
-      has_gained(trial[object], before[object], uses_of(object, slots[..position]))
+      has_changed_by(trial[object], before[object], uses_of(object, slots[..position]))
     }
 
     if slot is some(number) and not (0 <= number < table.size) {
@@ -95,7 +95,7 @@ pub fn release_collection(
   }
 
   claim if succeeds {
-    has_released(table, before, slots + held_by(room[..result], before, slots_of))
+    has_released(table, before, slots + slots_held_by(room[..result], before, slots_of))
   }
 
   claim if succeeds { are_freed_in_turn(room[..result], slots, before, slots_of) }
@@ -148,7 +148,7 @@ inline fn release_sparing(
     prove if holder is some(object) { table[object].tag() == before[object].tag() }
     held = if holder is some(object) { slots_of(object, table[object].tag()) } else { slots }
     spec holders = room[..turn]
-    prove visited + held == slots + held_by(holders, before, slots_of)
+    prove visited + held == slots + slots_held_by(holders, before, slots_of)
     for position, slot in held {
       spec so_far = visited + held[..position]
       spec step = release_sparing_singly.after(turn, position)
@@ -191,19 +191,19 @@ inline fn undo_turns(
   before: ProofOnly<List<Header>>,
 ) {
   proved require before.size == table.size, every holder in holders { 0 <= holder < table.size }
-  proved require has_released(table, before, slots + held_by(holders, before, slots_of))
+  proved require has_released(table, before, slots + slots_held_by(holders, before, slots_of))
   claim table == before
 
   // Any order would restore the counts. In reverse, each pass leaves the table as it was before one
   // of the turns, so the proof can describe it just as it does on the way forward.
   for at, holder in reverse holders {
-    invariant has_released(table, before, slots + held_by(holders[..at], before, slots_of))
+    invariant has_released(table, before, slots + slots_held_by(holders[..at], before, slots_of))
 
     held = slots_of(holder, table[holder].tag())
     prove table[holder].tag() == before[holder].tag()
-    prove held_by(holders[..at + 1], before, slots_of)
-      == held_by(holders[..at], before, slots_of) + held
-    prove has_released(table, before, slots + held_by(holders[..at], before, slots_of) + held)
+    prove slots_held_by(holders[..at + 1], before, slots_of)
+      == slots_held_by(holders[..at], before, slots_of) + held
+    prove has_released(table, before, slots + slots_held_by(holders[..at], before, slots_of) + held)
     retain_slots(edit table, held)
   }
 
@@ -261,7 +261,7 @@ fn retain_slots(edit table: [Header], slots: [Slot]) {
 
   proved require are_in_table(slots, table.size)
   claim every object in 0..table.size {
-    has_gained(table[object], before[object], uses_of(object, slots))
+    has_changed_by(table[object], before[object], uses_of(object, slots))
   }
 
   for slot in slots {

@@ -3,7 +3,7 @@
 
 import ./refcount {
   Amount, Header, Slot, SlotsOf, Verdict, are_freed_in_turn, are_in_table, asks_too_much,
-  has_references_for, held_by, max_count, release_collection, replace_slot, uses_of,
+  has_references_for, max_count, release_collection, replace_slot, slots_held_by, uses_of,
 }
 
 part runtime_laws, proofs/runtime_lemmas

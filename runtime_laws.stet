@@ -35,7 +35,7 @@ pub fn drops(
     fail refusal
   }
 
-  proof counts_held_by(room[..listed], dropped, before, fields, slots_of)
+  proof visits_the_real_slots(room[..listed], dropped, before, fields, slots_of)
   proof loses_the_freed(room[..listed], table, before, fields)
 }
 
@@ -62,7 +62,7 @@ pub fn assigns_a_variable(
   }
 
   roots[variable] = value
-  proof counts_held_by(room[..listed], [old_value], before, fields, slots_of)
+  proof visits_the_real_slots(room[..listed], [old_value], before, fields, slots_of)
   proof loses_the_freed(room[..listed], table, before, fields)
 }
 
@@ -94,7 +94,7 @@ pub fn assigns_a_field(
   }
 
   proof spares_the_path(room[..listed], [old_value], path, roots, before, fields, slots_of)
-  proof counts_held_by(room[..listed], [old_value], before, fields, slots_of)
+  proof visits_the_real_slots(room[..listed], [old_value], before, fields, slots_of)
   proof loses_the_freed(room[..listed], table, before, fields)
   fields[holder][field] = value
   proof follows_a_write(holder, table, fields, old fields)
@@ -123,7 +123,7 @@ pub fn clears(
   }
 
   proof spares_the_path(room[..listed], fields[holder], path, roots, before, fields, slots_of)
-  proof counts_held_by(room[..listed], fields[holder], before, fields, slots_of)
+  proof visits_the_real_slots(room[..listed], fields[holder], before, fields, slots_of)
   proof loses_the_freed(room[..listed], table, before, fields)
   fields[holder].fill(none)
   proof follows_a_write(holder, table, fields, old fields)
@@ -143,7 +143,7 @@ spec fn counts_are_right(table: [Header], roots: [Slot], fields: [List<Slot>]) -
     })
     and every object, header in table {
       header.is_saturated()
-        or header.count() == uses_of(object, roots) + held_by_the_live(object, table, fields)
+        or header.count() == uses_of(object, roots) + uses_in_the_live(object, table, fields)
     }
 }
 
@@ -155,7 +155,7 @@ spec fn uses_in(holder: Int, object: Int, fields: [List<Slot>]) -> Int {
 }
 
 // How many slots of live objects have the object.
-spec fn held_by_the_live(object: Int, table: [Header], fields: [List<Slot>]) -> Int {
+spec fn uses_in_the_live(object: Int, table: [Header], fields: [List<Slot>]) -> Int {
   range_list(0, fields.size)
     .sum(holder => if is_live(holder, table) { uses_in(holder, object, fields) } else { 0 })
 }

@@ -16,9 +16,13 @@ internal spec fn uses_of(object: Int, slots: [Slot]) -> Int {
 }
 
 // All the slots of these objects, in order, going by their tags in the table.
-internal spec fn held_by(objects: [Int], table: [Header], slots_of: SlotsOf) -> [Slot] {
+//
+// A number that isn't in the table has no tag to ask with. It's skipped only so that this has a
+// value for any list. That hides nothing, since `are_freed_in_turn` rules out such a number
+// wherever a claim uses this.
+internal spec fn slots_held_by(objects: [Int], table: [Header], slots_of: SlotsOf) -> [Slot] {
   last = objects.last() else return []
-  earlier = held_by(objects[..objects.size - 1], table, slots_of)
+  earlier = slots_held_by(objects[..objects.size - 1], table, slots_of)
   if 0 <= last < table.size { earlier + slots_of(last, table[last].tag()) } else { earlier }
 }
 
@@ -28,26 +32,19 @@ spec fn keeps_tags_and_immortals(table: [Header], before: [Header]) -> Bool {
   }
 }
 
-// Whether a header is the one from before, with n more references.
-spec fn has_gained(header: Header, before: Header, n: Int) -> Bool {
+// Whether a header is the one from before, with `change` more references, or fewer if that's
+// negative. An immortal header stays as it was, and a mortal one saturates at the top.
+spec fn has_changed_by(header: Header, before: Header, change: Int) -> Bool {
   if before.is_saturated() { return header == before }
   header.tag() == before.tag()
-    and header.count() == min(before.count() + n, max_count)
+    and header.count() == min(before.count() + change, max_count)
     and header.is_saturated() == (header.count() == max_count)
-}
-
-// Whether a header is the one from before, with n fewer references.
-spec fn has_lost(header: Header, before: Header, n: Int) -> Bool {
-  if before.is_saturated() { return header == before }
-  header.tag() == before.tag()
-    and header.count() == before.count() - n
-    and not header.is_saturated()
 }
 
 // Whether the table is the one from before, less a reference for each of the slots.
 spec fn has_released(table: [Header], before: [Header], slots: [Slot]) -> Bool {
   table.size == before.size and are_in_table(slots, table.size) and every object in 0..table.size {
-    has_lost(table[object], before[object], uses_of(object, slots))
+    has_changed_by(table[object], before[object], -uses_of(object, slots))
   }
 }
 
@@ -58,7 +55,7 @@ spec fn has_replaced(table: [Header], before: [Header], released: [Slot], new_va
     and are_in_table(released, table.size)
     and every object in 0..table.size {
       gained = if new_value == object { 1 } else { 0 }
-      has_gained(table[object], before[object], gained - uses_of(object, released))
+      has_changed_by(table[object], before[object], gained - uses_of(object, released))
     }
 }
 
@@ -88,7 +85,7 @@ internal spec fn are_freed_in_turn(
     and 0 <= last < table.size
     and not earlier.has(last)
     and not table[last].is_saturated()
-    and 0 < table[last].count() <= uses_of(last, slots + held_by(earlier, table, slots_of))
+    and 0 < table[last].count() <= uses_of(last, slots + slots_held_by(earlier, table, slots_of))
 }
 
 // Whether the table has a reference for each of the slots.
@@ -108,7 +105,7 @@ internal spec fn asks_too_much(
 ) -> Bool {
   any size in 0..=room.size {
     are_freed_in_turn(room[..size], slots, table, slots_of)
-      and not has_references_for(slots + held_by(room[..size], table, slots_of), table)
+      and not has_references_for(slots + slots_held_by(room[..size], table, slots_of), table)
   }
 }
 

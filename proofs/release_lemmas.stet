@@ -12,7 +12,7 @@ spec fn visited_before(
 ) -> [Slot] {
   require 0 <= turn <= room.size + 1
 
-  if turn == 0 { [] } else { slots + held_by(room[..turn - 1], table, slots_of) }
+  if turn == 0 { [] } else { slots + slots_held_by(room[..turn - 1], table, slots_of) }
 }
 
 // Whether a release of `slots` is right so far. The table is short of exactly the visited slots,
@@ -40,7 +40,15 @@ spec fn is_finished(
   spared: Slot,
   slots_of: SlotsOf,
 ) -> Bool {
-  is_partway(table, before, slots, slots + held_by(list, before, slots_of), list, spared, slots_of)
+  is_partway(
+    table,
+    before,
+    slots,
+    slots + slots_held_by(list, before, slots_of),
+    list,
+    spared,
+    slots_of,
+  )
 }
 
 spec fn is_mortal_at(count: Int, object: Int, table: [Header]) -> Bool {
@@ -62,7 +70,7 @@ proof fn covers_a_slot(
   slots_of: SlotsOf,
 ) {
   spec list = room[..listed]
-  spec asked = slots + held_by(room[..turn], before, slots_of)
+  spec asked = slots + slots_held_by(room[..turn], before, slots_of)
 
   require 0 <= turn <= listed <= room.size
   require is_partway(table, before, slots, visited, list, spared, slots_of)
@@ -96,7 +104,7 @@ proof fn overdraws(
 ) {
   require 0 <= turn <= listed <= room.size
   require are_freed_in_turn(room[..listed], slots, table, slots_of)
-  require not has_references_for(slots + held_by(room[..turn], table, slots_of), table)
+  require not has_references_for(slots + slots_held_by(room[..turn], table, slots_of), table)
   claim asks_too_much(slots, room, table, slots_of)
   decreases listed
 
@@ -116,7 +124,7 @@ proof fn joins_in_turn(
   require 0 <= object < table.size, not list.has(object), not table[object].is_saturated()
   require 0
     < table[object].count()
-    <= uses_of(object, slots + held_by(list[..turn], table, slots_of))
+    <= uses_of(object, slots + slots_held_by(list[..turn], table, slots_of))
   claim are_freed_in_turn(list + [object], slots, table, slots_of)
   decreases list.size - turn
 

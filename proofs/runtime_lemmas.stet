@@ -3,7 +3,7 @@
 part of proved
 
 // How many slots of these holders have the object.
-spec fn held_by_some(object: Int, holders: [Int], fields: [List<Slot>]) -> Int {
+spec fn uses_in_some(object: Int, holders: [Int], fields: [List<Slot>]) -> Int {
   range_list(0, fields.size)
     .sum(holder => if holders.has(holder) { uses_in(holder, object, fields) } else { 0 })
 }
@@ -30,17 +30,17 @@ spec fn are_owned(
 
 proof fn adds_a_holder(object: Int, holder: Int, holders: [Int], fields: [List<Slot>]) {
   require 0 <= holder < fields.size, not holders.has(holder)
-  claim held_by_some(object, holders + [holder], fields)
-    == held_by_some(object, holders, fields) + uses_in(holder, object, fields)
+  claim uses_in_some(object, holders + [holder], fields)
+    == uses_in_some(object, holders, fields) + uses_in(holder, object, fields)
 }
 
 proof fn is_among_the_live(object: Int, holders: [Int], table: [Header], fields: [List<Slot>]) {
   require every holder in holders { is_live(holder, table) }
-  claim held_by_some(object, holders, fields) <= held_by_the_live(object, table, fields)
+  claim uses_in_some(object, holders, fields) <= uses_in_the_live(object, table, fields)
 }
 
 // What a release visits in the objects that it frees is what they really hold.
-proof fn counts_held_by(
+proof fn visits_the_real_slots(
   list: [Int],
   slots: [Slot],
   table: [Header],
@@ -50,15 +50,15 @@ proof fn counts_held_by(
   require gives(slots_of, table, fields), are_freed_in_turn(list, slots, table, slots_of)
   claim every holder in list { is_live(holder, table) and not table[holder].is_saturated() }
   claim every object in 0..table.size {
-    uses_of(object, held_by(list, table, slots_of)) == held_by_some(object, list, fields)
+    uses_of(object, slots_held_by(list, table, slots_of)) == uses_in_some(object, list, fields)
   }
 
   if list.last() is some(last) {
     earlier = list[..list.size - 1]
-    counts_held_by(earlier, slots, table, fields, slots_of)
+    visits_the_real_slots(earlier, slots, table, fields, slots_of)
     prove every object in 0..table.size {
-      held_by_some(object, list, fields)
-        == held_by_some(object, earlier, fields) + uses_in(last, object, fields)
+      uses_in_some(object, list, fields)
+        == uses_in_some(object, earlier, fields) + uses_in(last, object, fields)
     } by {
       adds_a_holder(object, last, earlier, fields)
     }
@@ -83,7 +83,7 @@ proof fn spares_the_path(
   if list.last() is some(last) and path.last() is some(holder) {
     earlier = list[..list.size - 1]
     spares_the_path(earlier, slots, path, roots, table, fields, slots_of)
-    counts_held_by(earlier, slots, table, fields, slots_of)
+    visits_the_real_slots(earlier, slots, table, fields, slots_of)
     if path.find(last) is some(at) {
       adds_a_holder(last, holder, earlier, fields)
       is_among_the_live(last, earlier + [holder], table, fields)
@@ -104,7 +104,7 @@ proof fn stays_in_table(
 ) {
   require counts_are_right(table, roots, fields), gives(slots_of, table, fields)
   require every holder in list { is_live(holder, table) }
-  claim are_in_table(held_by(list, table, slots_of), table.size)
+  claim are_in_table(slots_held_by(list, table, slots_of), table.size)
 
   if list.size > 0 {
     stays_in_table(list[..list.size - 1], roots, table, fields, slots_of)
@@ -124,14 +124,14 @@ proof fn has_enough(
   require counts_are_right(table, roots, fields), gives(slots_of, table, fields)
   require are_owned(slots, path, roots, table, fields),
     are_freed_in_turn(list, slots, table, slots_of)
-  claim has_references_for(slots + held_by(list, table, slots_of), table)
+  claim has_references_for(slots + slots_held_by(list, table, slots_of), table)
 
   spares_the_path(list, slots, path, roots, table, fields, slots_of)
-  counts_held_by(list, slots, table, fields, slots_of)
+  visits_the_real_slots(list, slots, table, fields, slots_of)
   stays_in_table(list, roots, table, fields, slots_of)
   prove every object in 0..table.size {
-    uses_of(object, slots) + held_by_some(object, list, fields)
-      <= uses_of(object, roots) + held_by_the_live(object, table, fields)
+    uses_of(object, slots) + uses_in_some(object, list, fields)
+      <= uses_of(object, roots) + uses_in_the_live(object, table, fields)
   } by {
     is_among_the_live(object, list, table, fields)
     if path.last() is some(holder) {
@@ -156,7 +156,7 @@ proof fn never_asks_too_much(
 
   prove every size in 0..=room.size {
     if are_freed_in_turn(room[..size], slots, table, slots_of) {
-      has_references_for(slots + held_by(room[..size], table, slots_of), table)
+      has_references_for(slots + slots_held_by(room[..size], table, slots_of), table)
     }
   } by {
     has_enough(room[..size], slots, path, roots, table, fields, slots_of)
@@ -171,8 +171,8 @@ proof fn loses_the_freed(list: [Int], table: [Header], before: [Header], fields:
   }
 
   claim every object in 0..table.size {
-    held_by_the_live(object, table, fields)
-      == held_by_the_live(object, before, fields) - held_by_some(object, list, fields)
+    uses_in_the_live(object, table, fields)
+      == uses_in_the_live(object, before, fields) - uses_in_some(object, list, fields)
   }
 }
 
@@ -180,8 +180,8 @@ proof fn follows_a_write(holder: Int, table: [Header], fields: [List<Slot>], bef
   require is_live(holder, table), fields.size == table.size, before.size == table.size
   require every other in 0..table.size { other == holder or fields[other] == before[other] }
   claim every object in 0..table.size {
-    held_by_the_live(object, table, fields) - uses_in(holder, object, fields)
-      == held_by_the_live(object, table, before) - uses_in(holder, object, before)
+    uses_in_the_live(object, table, fields) - uses_in(holder, object, fields)
+      == uses_in_the_live(object, table, before) - uses_in(holder, object, before)
   }
 
   others = range_list(0, table.size).filter(other => other != holder and is_live(other, table))
@@ -190,13 +190,13 @@ proof fn follows_a_write(holder: Int, table: [Header], fields: [List<Slot>], bef
   }
 
   prove every object in 0..table.size {
-    held_by_the_live(object, table, fields) - uses_in(holder, object, fields)
-      == held_by_the_live(object, table, before) - uses_in(holder, object, before)
+    uses_in_the_live(object, table, fields) - uses_in(holder, object, fields)
+      == uses_in_the_live(object, table, before) - uses_in(holder, object, before)
   } by {
     adds_a_holder(object, holder, others, fields)
     adds_a_holder(object, holder, others, before)
-    prove held_by_the_live(object, table, fields) == held_by_some(object, others + [holder], fields)
-    prove held_by_the_live(object, table, before) == held_by_some(object, others + [holder], before)
-    prove held_by_some(object, others, fields) == held_by_some(object, others, before)
+    prove uses_in_the_live(object, table, fields) == uses_in_some(object, others + [holder], fields)
+    prove uses_in_the_live(object, table, before) == uses_in_some(object, others + [holder], before)
+    prove uses_in_some(object, others, fields) == uses_in_some(object, others, before)
   }
 }
