@@ -1,4 +1,4 @@
-fn header_of(word: u64) -> Header { Header.from_word(word) else panic("not a header") }
+import ./tests/helpers { header_of }
 
 test "a new object has its tag and one reference" {
   expect Header(7).word == 0x0000_0007_0000_0001

@@ -1,5 +1,5 @@
-import refcount { Header, ReplaceRefusal, Slot, max_count, replace_slot }
-import ./tables { assign, header_of, only_slots_of, table_of, underflow }
+import refcount { Header, ReplaceRefusal, Slot, max_count }
+import ./helpers { assign, assign_by, header_of, only_slots_of, table_of, underflow }
 
 test "a replacement moves a reference from the old object to the new one" {
   var table = table_of([2, 1])
@@ -81,11 +81,11 @@ test "replacing an object with itself changes nothing, and needs no room" {
 }
 
 test "a new object that only the old one held is kept, and its slots aren't looked at" {
-  var table = table_of([1, 1]), room = [-1]
+  var table = table_of([1, 1])
   held: List<Slot> = [1]
-  expect replace_slot(edit table, 0, 1, (object, _) => only_slots_of(0, object, held), edit room)
-    == 1
-  expect room == [0] and table == table_of([0, 1])
+  expect assign_by(edit table, 0, 1, (object, _) => only_slots_of(0, object, held), room_size: 1)
+    == [0]
+  expect table == table_of([0, 1])
 }
 
 test "a new object that also loses a reference doesn't saturate" {

@@ -1,5 +1,5 @@
 import refcount { Header, Refusal, Slot, release_collection, retain_collection }
-import ./tables { header_of, only_slots_of, release, table_of, underflow }
+import ./helpers { header_of, only_slots_of, release, release_by, table_of, underflow }
 
 test "a retain adds a reference for each slot that isn't empty" {
   var table = table_of([1, 2, 1])
@@ -186,24 +186,13 @@ test "the slots of an object that stays are never looked at" {
     header_of(0x0000_0009_8000_0001),
     Header(10),
   ]
-  var room = [0; 4]
 
   // Object 3 is listed, but the call is refused before its turn.
   faulty: List<Slot> = [1, 2, 3, 4]
-  expect release_collection(
-    edit table,
-    [0, 1, 2],
-    (object, _) => only_slots_of(0, object, faulty),
-    edit room,
-  ) fails
+  expect release_by(edit table, [0, 1, 2], (object, _) => only_slots_of(0, object, faulty)) fails
 
   sound: List<Slot> = [1, 2]
-  expect release_collection(
-    edit table,
-    [0, 1, 2],
-    (object, _) => only_slots_of(0, object, sound),
-    edit room,
-  ) == 1
+  expect release_by(edit table, [0, 1, 2], (object, _) => only_slots_of(0, object, sound)) == [0]
 }
 
 test "a cycle isn't collected, and releasing its own reference is refused" {

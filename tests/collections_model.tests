@@ -2,11 +2,9 @@
 // words. The model works out a release from a queue of slots and a tally of what was asked, with no
 // header to edit and nothing to undo.
 
-import refcount {
-  Header, Problem, Refusal, ReplaceRefusal, Slot, Underflow, release_collection, replace_slot,
-  retain_collection,
-}
+import refcount { Header, Problem, Refusal, ReplaceRefusal, Slot, Underflow, retain_collection }
 import sim
+import ./helpers { assign_by, header_of, release_by }
 
 const top = 2_147_483_647
 
@@ -15,8 +13,7 @@ data Object { tag: u32, count: Int, is_saturated: Bool, slots: List<Slot> }
 fn headers(objects: [Object]) -> List<Header> {
   List.filled_by(objects.size, i => {
     saturation = if objects[i].is_saturated { 2_147_483_648 } else { 0 }
-    word = u64(objects[i].tag) * 4_294_967_296 + u64(saturation + objects[i].count)
-    Header.from_word(word) else panic("not a header")
+    header_of(u64(objects[i].tag) * 4_294_967_296 + u64(saturation + objects[i].count))
   })
 }
 
@@ -144,25 +141,19 @@ fn check_retain(edit table: [Header], edit objects: List<Object>, slots: [Slot])
   expect table == headers(objects)
 }
 
+// The objects that a call listed, or else its refusal.
+fn outcome_of<E: Owned>(call: fn() -> List<Int> fails E) -> (List<Int>, E?) {
+  listed = call() catch refusal { return ([], refusal) }
+  (listed, none)
+}
+
 fn check_release(edit table: [Header], edit objects: List<Object>, slots: [Slot], room_size: Int) {
-  var expected: Refusal? = none, actual: Refusal? = none, room = List.filled(room_size, -1)
-  freed = model_release(edit objects, slots, room_size) catch refusal {
-    expected = refusal
-    []
-  }
+  expected = outcome_of(() => model_release(edit objects, slots, room_size))
+  actual = outcome_of(() => {
+    release_by(edit table, slots, (number, tag) => slots_of(objects[number], tag), room_size)
+  })
 
-  listed = release_collection(
-    edit table,
-    slots,
-    (number, tag) => slots_of(objects[number], tag),
-    edit room,
-  ) catch refusal {
-    actual = refusal
-    0
-  }
-
-  expect actual == expected and room[..listed] == freed
-  expect table == headers(objects)
+  expect actual == expected and table == headers(objects)
 }
 
 fn check_replace(
@@ -172,27 +163,18 @@ fn check_replace(
   new_value: Slot,
   room_size: Int,
 ) {
-  var expected: ReplaceRefusal? = none
-  var actual: ReplaceRefusal? = none
-  var room = List.filled(room_size, -1)
-  freed = model_replace(edit objects, old_value, new_value, room_size) catch refusal {
-    expected = refusal
-    []
-  }
+  expected = outcome_of(() => model_replace(edit objects, old_value, new_value, room_size))
+  actual = outcome_of(
+    () => assign_by(
+      edit table,
+      old_value,
+      new_value,
+      (number, tag) => slots_of(objects[number], tag),
+      room_size,
+    )
+  )
 
-  listed = replace_slot(
-    edit table,
-    old_value,
-    new_value,
-    (number, tag) => slots_of(objects[number], tag),
-    edit room,
-  ) catch refusal {
-    actual = refusal
-    0
-  }
-
-  expect actual == expected and room[..listed] == freed
-  expect table == headers(objects)
+  expect actual == expected and table == headers(objects)
 }
 
 type TableSize = Int where 1 <= it <= 8

@@ -1,7 +1,7 @@
 // Breaks cycles that no variable reaches, by the README's steps.
 
 import refcount { Refusal, ReplaceRefusal, Slot, max_count }
-import ./tables { assign, header_of, release, table_of, underflow }
+import ./helpers { assign, header_of, release, table_of, underflow }
 
 test "emptying a held object's slot breaks a cycle" {
   var table = table_of([1, 1])

@@ -2,8 +2,9 @@
 // objects, as the README says to. It knows nothing of how the calls work, and only checks each
 // count against the slots that really exist.
 
-import refcount { Header, Slot, release_collection, replace_slot }
+import refcount { Header, Slot }
 import sim
+import ./helpers { assign_by, release_by }
 
 // The runtime has freed each object that isn't live.
 type Runtime {
@@ -14,16 +15,11 @@ type Runtime {
 }
 
 fn Runtime.count_assignment(edit self, old_value: Slot, new_value: Slot) {
-  var room = List.filled(@table.size, -1)
-  listed =
-    replace_slot(edit @table, old_value, new_value, (object, _) => @fields[object], edit room)
-  @free(room[..listed])
+  @free(assign_by(edit @table, old_value, new_value, (object, _) => @fields[object]))
 }
 
 fn Runtime.release(edit self, slots: [Slot]) {
-  var room = List.filled(@table.size, -1)
-  listed = release_collection(edit @table, slots, (object, _) => @fields[object], edit room)
-  @free(room[..listed])
+  @free(release_by(edit @table, slots, (object, _) => @fields[object]))
 }
 
 fn Runtime.free(edit self, objects: [Int]) {
@@ -132,8 +128,8 @@ type HeapSize = Int where 1 <= it <= 6
 fn any_runtime(size: HeapSize) -> Runtime {
   var runtime = Runtime {
     table: List.filled(size, Header(7)),
-    variables: [any_slot(size)],
-    fields: List.filled_by(size, _ => List.filled_by(1 + Sim.below(3), _ => any_slot(size))),
+    variables: [any_valid_slot(size)],
+    fields: List.filled_by(size, _ => List.filled_by(1 + Sim.below(3), _ => any_valid_slot(size))),
     is_live: List.filled(size, true),
   }
 
@@ -146,7 +142,7 @@ fn any_runtime(size: HeapSize) -> Runtime {
   runtime
 }
 
-fn any_slot(size: HeapSize) -> Slot {
+fn any_valid_slot(size: HeapSize) -> Slot {
   if Sim.below(4) == 0 { none } else { Sim.below(size) }
 }
 
