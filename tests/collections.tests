@@ -39,12 +39,6 @@ test "an empty table accepts a collection with no objects" {
   expect retain_collection(edit table, [none, none]) succeeds
 }
 
-test "a retain revives an object at zero" {
-  var table = table_of([0])
-  retain_collection(edit table, [0])
-  expect table == table_of([1])
-}
-
 test "a release lists objects in the order that they lose their last reference" {
   var table = table_of([2, 4, 1])
   expect release(edit table, [1, none, 0, 1]) == []
@@ -195,28 +189,16 @@ test "the slots of an object that stays are never looked at" {
   expect release_by(edit table, [0, 1, 2], (object, _) => only_slots_of(0, object, sound)) == [0]
 }
 
-test "a cycle isn't collected, and releasing its own reference is refused" {
-  var table = table_of([2, 1])
-  expect release(edit table, [0], [[1], [0]]) == []
-  expect table == table_of([1, 1])
-  expect release(edit table, [0], [[1], [0]]) fails Refusal {
-    problem: underflow(0, 1, 2),
-    position: 0,
-    holder: 1,
-  }
-
-  expect table == table_of([1, 1])
-}
-
 test "an empty table and no room are enough to release no objects" {
   var table = table_of([])
   expect release(edit table, []) == []
   expect release(edit table, [none, none]) == []
 }
 
-test "a revived object is freed once more" {
+test "a retain revives an object at zero, which is then freed once more" {
   var table = table_of([0])
   retain_collection(edit table, [0])
+  expect table == table_of([1])
   expect release(edit table, [0]) == [0]
   expect release(edit table, [0]) fails Refusal {
     problem: underflow(0, 0, 1),

@@ -1,7 +1,20 @@
-// Breaks cycles that no variable reaches, by the README's steps.
+// Cycles that no variable reaches, and breaking them by the README's steps.
 
 import refcount { Refusal, ReplaceRefusal, Slot, max_count }
 import ./helpers { assign, header_of, release, table_of, underflow }
+
+test "a cycle isn't collected, and releasing its own reference is refused" {
+  var table = table_of([2, 1])
+  expect release(edit table, [0], [[1], [0]]) == []
+  expect table == table_of([1, 1])
+  expect release(edit table, [0], [[1], [0]]) fails Refusal {
+    problem: underflow(0, 1, 2),
+    position: 0,
+    holder: 1,
+  }
+
+  expect table == table_of([1, 1])
+}
 
 test "emptying a held object's slot breaks a cycle" {
   var table = table_of([1, 1])

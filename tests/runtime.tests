@@ -162,15 +162,3 @@ test "a correct runtime can assign to or clear any live object, in any heap" (si
     }
   }
 }
-
-test "a runtime that follows the README can break a cycle that nothing else holds" {
-  var runtime = Runtime {
-    table: [Header(7), Header(7)],
-    variables: [],
-    fields: [[1], [0]],
-    is_live: [true, true],
-  }
-
-  expect runtime.assign_field(0, 0, none) succeeds
-  expect runtime.is_live == [false, false]
-}

@@ -1,6 +1,6 @@
-// Compares the calls on collections, and replacements, with a model that's written from the rules'
-// words. The model works out a release from a queue of slots and a tally of what was asked, with no
-// header to edit and nothing to undo.
+// Compares the calls on a table, which are those on collections and replacements, with a model
+// that's written from the rules' words. The model works out a release from a queue of slots and a
+// tally of what was asked, with no header to edit and nothing to undo.
 
 import refcount { Header, Problem, Refusal, ReplaceRefusal, Slot, Underflow, retain_collection }
 import sim

@@ -1,3 +1,6 @@
+// Checks that a bulk call on a single header takes constant time. test/large_table.stet times the
+// calls on a table.
+
 import refcount { Header, max_count }
 
 // These calls take milliseconds. If any went one reference at a time, they would take hours, and

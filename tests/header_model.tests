@@ -1,5 +1,6 @@
-// Compares the package with a model that's written from the spec's words. The model keeps its
-// fields apart, counts one reference at a time, and shares no code or constants with the package.
+// Compares the calls on a single header with a model that's written from the spec's words. The
+// model keeps its fields apart, counts one reference at a time, and shares no code or constants
+// with the package.
 
 import refcount { Header, Underflow, Verdict }
 
