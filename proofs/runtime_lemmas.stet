@@ -1,11 +1,11 @@
-// The lemmas behind runtime_laws.stet.
+// The lemmas behind runtime_laws.stet. The laws cite the last four.
 
 part of proved
 
 // How many slots of these holders have the object.
-spec fn uses_in_some(object: Int, holders: [Int], fields: [List<Slot>]) -> Int {
-  range_list(0, fields.size)
-    .sum(holder => if holders.has(holder) { uses_in(holder, object, fields) } else { 0 })
+spec fn uses_in_some(object: Int, holders: [Int], holdings: [List<Slot>]) -> Int {
+  range_list(0, holdings.size)
+    .sum(holder => if holders.has(holder) { uses_in(holder, object, holdings) } else { 0 })
 }
 
 // Whether the slots are some of those at the end of the path, or of the roots if it's empty.
@@ -14,29 +14,29 @@ spec fn are_owned(
   path: [Int],
   roots: [Slot],
   table: [Header],
-  fields: [List<Slot>],
+  holdings: [List<Slot>],
 ) -> Bool {
   are_in_table(slots, table.size)
-    and is_path(path, roots, table, fields)
+    and is_path(path, roots, table, holdings)
     and every object in 0..table.size {
       uses_of(object, slots)
         <= if path.last() is some(holder) {
-          uses_in(holder, object, fields)
+          uses_in(holder, object, holdings)
         } else {
           uses_of(object, roots)
         }
     }
 }
 
-proof fn adds_a_holder(object: Int, holder: Int, holders: [Int], fields: [List<Slot>]) {
-  require 0 <= holder < fields.size, not holders.has(holder)
-  claim uses_in_some(object, holders + [holder], fields)
-    == uses_in_some(object, holders, fields) + uses_in(holder, object, fields)
+proof fn adds_a_holder(object: Int, holder: Int, holders: [Int], holdings: [List<Slot>]) {
+  require 0 <= holder < holdings.size, not holders.has(holder)
+  claim uses_in_some(object, holders + [holder], holdings)
+    == uses_in_some(object, holders, holdings) + uses_in(holder, object, holdings)
 }
 
-proof fn is_among_the_live(object: Int, holders: [Int], table: [Header], fields: [List<Slot>]) {
+proof fn is_among_the_live(object: Int, holders: [Int], table: [Header], holdings: [List<Slot>]) {
   require every holder in holders { is_live(holder, table) }
-  claim uses_in_some(object, holders, fields) <= uses_in_the_live(object, table, fields)
+  claim uses_in_some(object, holders, holdings) <= uses_in_the_live(object, table, holdings)
 }
 
 // What a release visits in the objects that it frees is what they really hold.
@@ -44,23 +44,24 @@ proof fn visits_the_real_slots(
   list: [Int],
   slots: [Slot],
   table: [Header],
-  fields: [List<Slot>],
+  holdings: [List<Slot>],
   slots_of: SlotsOf,
 ) {
-  require gives(slots_of, table, fields), are_freed_in_turn(list, slots, table, slots_of)
+  require lends_the_real_slots(slots_of, table, holdings),
+    are_freed_in_turn(list, slots, table, slots_of)
   claim every holder in list { is_live(holder, table) and not table[holder].is_saturated() }
   claim every object in 0..table.size {
-    uses_of(object, slots_held_by(list, table, slots_of)) == uses_in_some(object, list, fields)
+    uses_of(object, slots_held_by(list, table, slots_of)) == uses_in_some(object, list, holdings)
   }
 
   if list.last() is some(last) {
     earlier = list[..list.size - 1]
-    visits_the_real_slots(earlier, slots, table, fields, slots_of)
+    visits_the_real_slots(earlier, slots, table, holdings, slots_of)
     prove every object in 0..table.size {
-      uses_in_some(object, list, fields)
-        == uses_in_some(object, earlier, fields) + uses_in(last, object, fields)
+      uses_in_some(object, list, holdings)
+        == uses_in_some(object, earlier, holdings) + uses_in(last, object, holdings)
     } by {
-      adds_a_holder(object, last, earlier, fields)
+      adds_a_holder(object, last, earlier, holdings)
     }
   }
 }
@@ -72,24 +73,24 @@ proof fn spares_the_path(
   path: [Int],
   roots: [Slot],
   table: [Header],
-  fields: [List<Slot>],
+  holdings: [List<Slot>],
   slots_of: SlotsOf,
 ) {
-  require counts_are_right(table, roots, fields), gives(slots_of, table, fields)
-  require are_owned(slots, path, roots, table, fields),
+  require counts_are_right(table, roots, holdings), lends_the_real_slots(slots_of, table, holdings)
+  require are_owned(slots, path, roots, table, holdings),
     are_freed_in_turn(list, slots, table, slots_of)
   claim every object in path { not list.has(object) }
 
   if list.last() is some(last) and path.last() is some(holder) {
     earlier = list[..list.size - 1]
-    spares_the_path(earlier, slots, path, roots, table, fields, slots_of)
-    visits_the_real_slots(earlier, slots, table, fields, slots_of)
+    spares_the_path(earlier, slots, path, roots, table, holdings, slots_of)
+    visits_the_real_slots(earlier, slots, table, holdings, slots_of)
     if path.find(last) is some(at) {
-      adds_a_holder(last, holder, earlier, fields)
-      is_among_the_live(last, earlier + [holder], table, fields)
+      adds_a_holder(last, holder, earlier, holdings)
+      is_among_the_live(last, earlier + [holder], table, holdings)
       if at > 0 {
-        adds_a_holder(last, path[at - 1], earlier + [holder], fields)
-        is_among_the_live(last, earlier + [holder] + [path[at - 1]], table, fields)
+        adds_a_holder(last, path[at - 1], earlier + [holder], holdings)
+        is_among_the_live(last, earlier + [holder] + [path[at - 1]], table, holdings)
       }
     }
   }
@@ -99,15 +100,15 @@ proof fn stays_in_table(
   list: [Int],
   roots: [Slot],
   table: [Header],
-  fields: [List<Slot>],
+  holdings: [List<Slot>],
   slots_of: SlotsOf,
 ) {
-  require counts_are_right(table, roots, fields), gives(slots_of, table, fields)
+  require counts_are_right(table, roots, holdings), lends_the_real_slots(slots_of, table, holdings)
   require every holder in list { is_live(holder, table) }
   claim are_in_table(slots_held_by(list, table, slots_of), table.size)
 
   if list.size > 0 {
-    stays_in_table(list[..list.size - 1], roots, table, fields, slots_of)
+    stays_in_table(list[..list.size - 1], roots, table, holdings, slots_of)
   }
 }
 
@@ -118,25 +119,25 @@ proof fn has_enough(
   path: [Int],
   roots: [Slot],
   table: [Header],
-  fields: [List<Slot>],
+  holdings: [List<Slot>],
   slots_of: SlotsOf,
 ) {
-  require counts_are_right(table, roots, fields), gives(slots_of, table, fields)
-  require are_owned(slots, path, roots, table, fields),
+  require counts_are_right(table, roots, holdings), lends_the_real_slots(slots_of, table, holdings)
+  require are_owned(slots, path, roots, table, holdings),
     are_freed_in_turn(list, slots, table, slots_of)
   claim has_references_for(slots + slots_held_by(list, table, slots_of), table)
 
-  spares_the_path(list, slots, path, roots, table, fields, slots_of)
-  visits_the_real_slots(list, slots, table, fields, slots_of)
-  stays_in_table(list, roots, table, fields, slots_of)
+  spares_the_path(list, slots, path, roots, table, holdings, slots_of)
+  visits_the_real_slots(list, slots, table, holdings, slots_of)
+  stays_in_table(list, roots, table, holdings, slots_of)
   prove every object in 0..table.size {
-    uses_of(object, slots) + uses_in_some(object, list, fields)
-      <= uses_of(object, roots) + uses_in_the_live(object, table, fields)
+    uses_of(object, slots) + uses_in_some(object, list, holdings)
+      <= uses_of(object, roots) + uses_in_the_live(object, table, holdings)
   } by {
-    is_among_the_live(object, list, table, fields)
+    is_among_the_live(object, list, table, holdings)
     if path.last() is some(holder) {
-      adds_a_holder(object, holder, list, fields)
-      is_among_the_live(object, list + [holder], table, fields)
+      adds_a_holder(object, holder, list, holdings)
+      is_among_the_live(object, list + [holder], table, holdings)
     }
   }
 }
@@ -147,11 +148,11 @@ proof fn never_asks_too_much(
   path: [Int],
   roots: [Slot],
   table: [Header],
-  fields: [List<Slot>],
+  holdings: [List<Slot>],
   slots_of: SlotsOf,
 ) {
-  require counts_are_right(table, roots, fields), gives(slots_of, table, fields)
-  require are_owned(slots, path, roots, table, fields)
+  require counts_are_right(table, roots, holdings), lends_the_real_slots(slots_of, table, holdings)
+  require are_owned(slots, path, roots, table, holdings)
   claim not asks_too_much(slots, room, table, slots_of)
 
   prove every size in 0..=room.size {
@@ -159,28 +160,96 @@ proof fn never_asks_too_much(
       has_references_for(slots + slots_held_by(room[..size], table, slots_of), table)
     }
   } by {
-    has_enough(room[..size], slots, path, roots, table, fields, slots_of)
+    has_enough(room[..size], slots, path, roots, table, holdings, slots_of)
   }
 }
 
 // A freed object's slots stop counting.
-proof fn loses_the_freed(list: [Int], table: [Header], before: [Header], fields: [List<Slot>]) {
+proof fn loses_the_freed(list: [Int], table: [Header], before: [Header], holdings: [List<Slot>]) {
   require every holder in list { is_live(holder, before) }
-  require every holder in 0..fields.size {
+  require every holder in 0..holdings.size {
     is_live(holder, table) == (is_live(holder, before) and not list.has(holder))
   }
 
   claim every object in 0..table.size {
-    uses_in_the_live(object, table, fields)
-      == uses_in_the_live(object, before, fields) - uses_in_some(object, list, fields)
+    uses_in_the_live(object, table, holdings)
+      == uses_in_the_live(object, before, holdings) - uses_in_some(object, list, holdings)
   }
 }
 
-proof fn follows_a_write(holder: Int, table: [Header], fields: [List<Slot>], before: [List<Slot>]) {
-  require is_live(holder, table), fields.size == table.size, before.size == table.size
-  require every other in 0..table.size { other == holder or fields[other] == before[other] }
+// Releasing some of the roots never asks too much.
+proof fn may_release_roots(
+  slots: [Slot],
+  roots: [Slot],
+  table: [Header],
+  holdings: [List<Slot>],
+  slots_of: SlotsOf,
+) {
+  require counts_are_right(table, roots, holdings), lends_the_real_slots(slots_of, table, holdings)
+  require are_owned(slots, [], roots, table, holdings)
+  claim every room: List<Int> { not asks_too_much(slots, room, table, slots_of) } by {
+    never_asks_too_much(slots, room, [], roots, table, holdings, slots_of)
+  }
+}
+
+// Nor does releasing some slots of an object that a root reaches, and it never frees that object.
+proof fn may_release_slots(
+  slots: [Slot],
+  holder: Int,
+  path: [Int],
+  roots: [Slot],
+  table: [Header],
+  holdings: [List<Slot>],
+  slots_of: SlotsOf,
+) {
+  require counts_are_right(table, roots, holdings), lends_the_real_slots(slots_of, table, holdings)
+  require path.last() == holder, are_owned(slots, path, roots, table, holdings)
+  claim every room: List<Int> { not asks_too_much(slots, room, table, slots_of) } by {
+    never_asks_too_much(slots, room, path, roots, table, holdings, slots_of)
+  }
+
+  claim every list: List<Int> {
+    if are_freed_in_turn(list, slots, table, slots_of) { not list.has(holder) }
+  } by {
+    spares_the_path(list, slots, path, roots, table, holdings, slots_of)
+  }
+}
+
+// The slots that stop counting are just the ones that the release visited in what it freed.
+proof fn accounts_for(
+  list: [Int],
+  slots: [Slot],
+  table: [Header],
+  before: [Header],
+  holdings: [List<Slot>],
+  slots_of: SlotsOf,
+) {
+  require lends_the_real_slots(slots_of, before, holdings), table.size == before.size
+  require are_freed_in_turn(list, slots, before, slots_of)
+  require every holder in 0..holdings.size {
+    is_live(holder, table) == (is_live(holder, before) and not list.has(holder))
+  }
+
   claim every object in 0..table.size {
-    uses_in_the_live(object, table, fields) - uses_in(holder, object, fields)
+    uses_in_the_live(object, table, holdings)
+      == uses_in_the_live(object, before, holdings)
+        - uses_of(object, slots_held_by(list, before, slots_of))
+  }
+
+  visits_the_real_slots(list, slots, before, holdings, slots_of)
+  loses_the_freed(list, table, before, holdings)
+}
+
+proof fn follows_a_write(
+  holder: Int,
+  table: [Header],
+  holdings: [List<Slot>],
+  before: [List<Slot>],
+) {
+  require is_live(holder, table), holdings.size == table.size, before.size == table.size
+  require every other in 0..table.size { other == holder or holdings[other] == before[other] }
+  claim every object in 0..table.size {
+    uses_in_the_live(object, table, holdings) - uses_in(holder, object, holdings)
       == uses_in_the_live(object, table, before) - uses_in(holder, object, before)
   }
 
@@ -190,13 +259,14 @@ proof fn follows_a_write(holder: Int, table: [Header], fields: [List<Slot>], bef
   }
 
   prove every object in 0..table.size {
-    uses_in_the_live(object, table, fields) - uses_in(holder, object, fields)
+    uses_in_the_live(object, table, holdings) - uses_in(holder, object, holdings)
       == uses_in_the_live(object, table, before) - uses_in(holder, object, before)
   } by {
-    adds_a_holder(object, holder, others, fields)
+    adds_a_holder(object, holder, others, holdings)
     adds_a_holder(object, holder, others, before)
-    prove uses_in_the_live(object, table, fields) == uses_in_some(object, others + [holder], fields)
+    prove uses_in_the_live(object, table, holdings)
+      == uses_in_some(object, others + [holder], holdings)
     prove uses_in_the_live(object, table, before) == uses_in_some(object, others + [holder], before)
-    prove uses_in_some(object, others, fields) == uses_in_some(object, others, before)
+    prove uses_in_some(object, others, holdings) == uses_in_some(object, others, before)
   }
 }

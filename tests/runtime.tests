@@ -1,4 +1,4 @@
-// Plays a correct runtime that assigns to its variables and to its objects' fields, and clears
+// Plays a correct runtime that assigns to its variables and to its objects' slots, and clears
 // objects, as the README says to. It knows nothing of how the calls work, and only checks each
 // count against the slots that really exist.
 
@@ -10,16 +10,16 @@ import ./helpers { assign_by, release_by }
 type Runtime {
   table: List<Header>,
   variables: List<Slot>,
-  fields: List<List<Slot>>,
+  holdings: List<List<Slot>>,
   is_live: List<Bool>,
 }
 
 fn Runtime.count_assignment(edit self, old_value: Slot, new_value: Slot) {
-  @free(assign_by(edit @table, old_value, new_value, (object, _) => @fields[object]))
+  @free(assign_by(edit @table, old_value, new_value, (object, _) => @holdings[object]))
 }
 
 fn Runtime.release(edit self, slots: [Slot]) {
-  @free(release_by(edit @table, slots, (object, _) => @fields[object]))
+  @free(release_by(edit @table, slots, (object, _) => @holdings[object]))
 }
 
 fn Runtime.free(edit self, objects: [Int]) {
@@ -34,17 +34,17 @@ fn Runtime.assign_variable(edit self, variable: Int, value: Slot) {
   @variables[variable] = value
 }
 
-fn Runtime.assign_field(edit self, holder: Int, field: Int, value: Slot) {
+fn Runtime.assign_slot(edit self, holder: Int, position: Int, value: Slot) {
   hold = @hold(holder)
-  @count_assignment(@fields[holder][field], value)
-  @fields[holder][field] = value
+  @count_assignment(@holdings[holder][position], value)
+  @holdings[holder][position] = value
   @release([hold])
 }
 
 fn Runtime.clear(edit self, holder: Int) {
   hold = @hold(holder)
-  @release(@fields[holder])
-  for edit slot in @fields[holder] { slot = none }
+  @release(@holdings[holder])
+  for edit slot in @holdings[holder] { slot = none }
   @release([hold])
 }
 
@@ -61,7 +61,7 @@ fn Runtime.reaches(self, target: Int) -> Bool {
     object = slot else continue
     if reached.has(object) { continue }
     reached.add(object)
-    pending.extend(@fields[object])
+    pending.extend(@holdings[object])
   }
 
   reached.has(target)
@@ -73,16 +73,16 @@ fn Runtime.any_object(self) -> Slot {
   if live.is_empty() { none } else { sim.one_of(live) }
 }
 
-// A variable's value, or what's found by following some fields from it.
+// A variable's value, or what's found by following some slots from it.
 fn Runtime.any_value(self) -> Slot {
   var value = @variables[Sim.below(3)]
-  for _ in 0..Sim.below(3) { value = @fields[try value][Sim.below(2)] }
+  for _ in 0..Sim.below(3) { value = @holdings[try value][Sim.below(2)] }
   value
 }
 
-// Stores a new object in a variable. Its first field takes over what the variable held.
+// Stores a new object in a variable. Its first slot takes over what the variable held.
 fn Runtime.allocate(edit self, variable: Int) {
-  @fields.push([@variables[variable], none])
+  @holdings.push([@variables[variable], none])
   @variables[variable] = @table.size
   @table.push(Header(7))
   @is_live.push(true)
@@ -90,8 +90,8 @@ fn Runtime.allocate(edit self, variable: Int) {
 
 fn Runtime.references_to(self, object: Int) -> Int {
   var slots = copy @variables
-  for holder, fields in @fields {
-    if @is_live[holder] { slots.extend(fields) }
+  for holder, held in @holdings {
+    if @is_live[holder] { slots.extend(held) }
   }
 
   slots.count(slot => slot == object)
@@ -105,7 +105,7 @@ fn Runtime.check_counts(self) {
 }
 
 test "a correct runtime is never refused, and frees just what nothing holds" (steps: u8) {
-  var runtime = Runtime { table: [], variables: [none, none, none], fields: [], is_live: [] }
+  var runtime = Runtime { table: [], variables: [none, none, none], holdings: [], is_live: [] }
   for _ in 0..steps % 64 {
     variable = Sim.below(3)
     value = runtime.any_value()
@@ -114,7 +114,7 @@ test "a correct runtime is never refused, and frees just what nothing holds" (st
       1 => runtime.assign_variable(variable, value)
       else => {
         object = runtime.any_value() else continue
-        runtime.assign_field(object, Sim.below(2), value)
+        runtime.assign_slot(object, Sim.below(2), value)
       }
     }
 
@@ -129,7 +129,10 @@ fn any_runtime(size: HeapSize) -> Runtime {
   var runtime = Runtime {
     table: List.filled(size, Header(7)),
     variables: [any_valid_slot(size)],
-    fields: List.filled_by(size, _ => List.filled_by(1 + Sim.below(3), _ => any_valid_slot(size))),
+    holdings: List.filled_by(
+      size,
+      _ => List.filled_by(1 + Sim.below(3), _ => any_valid_slot(size)),
+    ),
     is_live: List.filled(size, true),
   }
 
@@ -155,7 +158,7 @@ test "a correct runtime can assign to or clear any live object, in any heap" (si
       match Sim.below(4) {
         0 => runtime.clear(holder)
         1 => runtime.assign_variable(0, value)
-        else => runtime.assign_field(holder, Sim.below(runtime.fields[holder].size), value)
+        else => runtime.assign_slot(holder, Sim.below(runtime.holdings[holder].size), value)
       }
 
       runtime.check_counts()
