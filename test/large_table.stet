@@ -1,6 +1,9 @@
 // Runs the calls on collections, and replacements, against a chain of ten million objects. A call
 // that took time for the whole table would need hours here, and one that recursed would run out of
 // stack.
+//
+// It's also the only place that checks the claims that a release and a replacement never allocate
+// or free, since those need a program that builds the calls. So keep a call of each.
 
 import refcount {
   Header, Refusal, ReplaceRefusal, Slot, release_collection, replace_slot, retain_collection,
@@ -8,23 +11,33 @@ import refcount {
 
 const size = 10_000_000
 const calls = 1_000_000
+const node_tag = 7
 const string_tag = 2
 
 type Chain { table: List<Header>, links: List<Slot>, room: List<Int> }
 
-// The last object holds a number that isn't in the table.
+// Each object has one reference, and links to the next. The last one's link isn't in the table.
 fn Chain.new() -> Chain {
   Chain {
-    table: List.filled(size, Header(7)),
+    table: List.filled(size, Header(node_tag)),
     links: List.filled_by(size, object => some(object + 1)),
     room: List.filled(size, -1),
   }
 }
 
-// Each object holds one of the links, or nothing if it's a string or the links stop short of it.
+// A chain ends at a string, whose link isn't a slot.
 fn link_of(object: Int, tag: u32, links: [Slot]) -> [Slot] {
-  if tag != string_tag and 0 <= object < links.size { links[object..object + 1] } else { [] }
+  // Every object has a link, so no run returns here. But the package's claims are proved with this
+  // function, for any links, and they need it never to panic.
+  if not (0 <= object < links.size) { return [] }
+
+  if tag == string_tag { [] } else { links[object..object + 1] }
 }
+
+fn Chain.is_as_new(self) -> Bool { @table.all(header => header == Header(node_tag)) }
+
+// Whether the list has the first n objects, in order.
+fn Chain.lists_the_first(self, n: Int) -> Bool { @room[..n] == List.filled_by(n, object => object) }
 
 fn Chain.release(edit self, slots: [Slot]) -> Int fails Refusal {
   release_collection(edit @table, slots, (object, tag) => link_of(object, tag, @links), edit @room)
@@ -57,7 +70,7 @@ fn timed<E>(job: Str, run: fn() fails E) fails E {
   check(elapsed < 10s, "{job} takes under 10 seconds")
 }
 
-fn run_collections() {
+fn run_collections_that_free_nothing() {
   var chain = Chain()
 
   timed("a million retains and releases", () => {
@@ -90,15 +103,26 @@ fn run_collections() {
     check(chain.release(everything) == 0, "every object is kept")
   })
 
-  check(chain.table.all(header => header == Header(7)), "every count is still 1")
-
-  chain.links.truncate(size - 1)
-  timed("freeing the chain", () => check(chain.release([0]) == size, "every object is freed"))
-  check(chain.room == List.filled_by(size, object => object), "they're listed in order")
-  check(chain.table.all(header => header.word == 0x0000_0007_0000_0000), "every count is 0")
+  check(chain.is_as_new(), "every count is still 1")
 }
 
-fn run_replacements() {
+fn run_a_release_of_the_chain() {
+  var chain = Chain()
+  chain.table[size - 1] = Header(string_tag)
+
+  timed("freeing a chain that ends in a string", () => {
+    check(chain.release([0]) == size, "every object is freed")
+  })
+
+  check(chain.lists_the_first(size), "they're listed in order")
+  check(
+    chain.table[..size - 1].all(header => header.word == 0x0000_0007_0000_0000)
+      and chain.table[size - 1].word == 0x0000_0002_0000_0000,
+    "every count is 0, and every tag is as it was",
+  )
+}
+
+fn run_replacements_of_the_chain() {
   var chain = Chain()
 
   timed("a million small refused replacements", () => {
@@ -118,23 +142,19 @@ fn run_replacements() {
     check(actual == expected, "the last object's slot is refused")
   })
 
-  check(chain.table.all(header => header == Header(7)), "every count is still 1")
+  check(chain.is_as_new(), "every count is still 1")
 
   timed("replacing the chain with its last object", () => {
     check(chain.assign(0, size - 1) == size - 1, "every other object is freed")
   })
 
-  check(
-    chain.room[..size - 1] == List.filled_by(size - 1, object => object),
-    "they're listed in order",
-  )
-  check(chain.table[size - 1] == Header(7), "the last object has one reference")
+  check(chain.lists_the_first(size - 1), "they're listed in order")
+  check(chain.table[size - 1] == Header(node_tag), "the last object has one reference")
+}
 
-  chain.links.clear()
-  for edit header in chain.table {
-    header = Header(7)
-    header.retain()
-  }
+fn run_replacements_that_free_nothing() {
+  var chain = Chain()
+  for edit header in chain.table { header.retain() }
 
   timed("a million replacements, there and back", () => {
     for _ in 0..calls {
@@ -145,23 +165,9 @@ fn run_replacements() {
   check(chain.table.all(header => header.count() == 2), "every count is still 2")
 }
 
-// Only its tag says that the last object's word isn't a slot.
-fn run_tags() {
-  var chain = Chain()
-  for object, edit header in chain.table {
-    header = Header(if object == size - 1 { string_tag } else { 1 })
-  }
-
-  timed("freeing a chain that ends in a string", () => {
-    check(chain.release([0]) == size, "every object is freed")
-  })
-
-  check(chain.room == List.filled_by(size, object => object), "they're listed in order")
-  check(chain.table.all(header => header.count() == 0), "every count is 0")
-}
-
 fn main() {
-  run_collections()
-  run_replacements()
-  run_tags()
+  run_collections_that_free_nothing()
+  run_a_release_of_the_chain()
+  run_replacements_of_the_chain()
+  run_replacements_that_free_nothing()
 }
