@@ -1,14 +1,19 @@
 # refcount
-Reference counts for a language runtime, packed into each object's 64-bit header beside its type tag.
-A count never overflows. When it reaches the top of its field, a sticky bit is set and the object is
-immortal.
+This package keeps reference counts for the runtime of a managed language. The runtime *retains* an
+object when something gains a reference to it, and *releases* it when that reference goes. The package
+says when an object has lost its last reference, and the runtime then frees it.
 
-| Bits 63 to 32 | Bit 31 | Bits 30 to 0 |
-|-|-|-|
-| The tag, which can be any u32 | The saturation bit | The count, up to `max_count` (2^31 - 1) |
+Each object's count is kept in its *header*, a 64-bit word that also holds a *tag* for the object's
+type. A count never overflows. If it reaches the top of its field, the header is *saturated* and never
+changes again. The object is then *immortal*, so it's never freed. Until then, it's *mortal*.
 
-## Using it
-Add the package with `stet add DIR runtime/refcount`, where DIR is this folder.
+You can count references to one object, to everything in a [collection](#collections), or for an
+[assignment](#assignment). The counting rules are proved, while the speed and the messages are only
+tested. [What's proved](#whats-proved) has the details, and the limits.
+
+## Counting references to one object
+Add the package with `stet add DIR runtime/refcount`, where DIR is this folder. Give each new object a
+`Header`, and free the object when a release returns `:free`.
 
 ```stet
 import runtime/refcount { Header }
@@ -22,21 +27,37 @@ fn main() {
 }
 ```
 
+```text
+1 left
+free the object
+```
+
 | Call | What it does |
 |-|-|
 | `Header(tag)` | Makes a header with a count of 1. |
-| `retain()`, `retain_many(n)` | Add references, and saturate if the count reaches `max_count`. |
-| `release()`, `release_many(n)` | Remove references. They return `:free` if they removed the last, or else `:keep`. If there are too few, they fail with `Underflow` and remove none. |
+| `retain()`, `retain_many(n)` | Add one reference or n, and saturate if the count reaches `max_count`. |
+| `release()`, `release_many(n)` | Remove one reference or n. They return `:free` if they removed the last, or else `:keep`. If there are too few, they fail with `Underflow` and remove none. |
 | `tag()`, `count()`, `is_saturated()` | Read the fields. |
 | `word`, `Header.from_word(word)` | Convert to and from a raw u64. A word with `max_count` but no saturation bit gives none. |
+
+A header's word is laid out like this:
+
+| Bits 63 to 32 | Bit 31 | Bits 30 to 0 |
+|-|-|-|
+| The tag, which can be any u32 | The saturation bit | The count, up to `max_count` (2^31 - 1) |
 
 Each call takes constant time, which was 1 to 2 ns for a header in the cache (bench/main.stet). A
 header is a plain value and isn't atomic, so edit it where it's stored, and from one thread at a time.
 demo/main.stet is a longer example. Build it with `stet build demo/main.stet -o tmp/demo`.
 
 ## Collections
-Two calls retain or release a whole collection, against the runtime's table of headers. A collection
-is a slice of `Slot`s, each either none or the number of an object in the table.
+Two calls retain or release everything in a collection, such as an array that's copied or dropped. You
+keep the objects, and pass the calls what they need to know of them:
+- The *table* is a slice of every object's header. An object's number is its index there.
+- A `Slot` holds an object's number, or none if it's empty. A *collection* is a slice of slots.
+- `slots_of` is your function that's given an object's number and the tag in its header. It *lends* that
+  object's slots, which means that it returns a slice of your own storage, and not a copy.
+- The *room* is a slice of Ints where a release lists the objects to free, so that it needn't allocate.
 
 ```stet
 import runtime/refcount { Header, Slot, release_collection, retain_collection }
@@ -44,7 +65,7 @@ import runtime/refcount { Header, Slot, release_collection, retain_collection }
 fn main() {
   // An array holds objects 0 and 2. Object 0 is an inner array, which holds object 1 twice.
   array: List<Slot> = [0, none, 2]
-  holdings: List<List<Slot>> = [[1, 1], [], []]
+  holdings: List<List<Slot>> = [[1, 1], [], []]  // Each object's slots.
   var table = [Header(5), Header(3), Header(3)]
   table[1].retain()
   var room = List.filled(table.size, 0)
@@ -74,9 +95,9 @@ refused at position 0 of the collection: object 0 has a count of 0, and 1 was as
 | `retain_collection(table, slots)` | Adds a reference to the object in each slot, and none to what those objects hold. |
 | `release_collection(table, slots, slots_of, room)` | Removes a reference from the object in each slot. An object that loses its last joins a list at the start of `room`, and its own slots, which `slots_of` lends, are released in their turn. Returns the list's size, so free the objects in `room[..result]`. |
 
-Room for as many objects as the table has is always enough. `slots_of` is given an object's number and
-the tag in its header. It's only asked about listed objects, and again if the call has to be undone. It
-mustn't panic, since that would leave the release half done. Cycles aren't collected.
+Room for as many objects as the table has is always enough. `slots_of` is only asked about listed
+objects, and again if the call has to be undone. It mustn't panic, since that would leave the release
+half done. Cycles aren't collected.
 
 To clear an object, release its slots as a collection and then empty them. The object must be held from
 outside until they're empty (see [Breaking a cycle](#breaking-a-cycle)).
@@ -225,8 +246,6 @@ runtime doesn't own. Writing the slot first isn't a cure.
 The retain counts like any other, so it makes an object that's one below the top immortal.
 
 ## What's proved
-An object is mortal until its header is saturated, and immortal from then on.
-
 No call changes a tag or an immortal header, and a call that's refused changes no header at all. No
 call panics or runs forever, and no retain, release or replacement allocates or frees memory.
 
@@ -287,6 +306,21 @@ in its header, and that gives room for the whole table (runtime_laws.stet):
 - The time and stack of a collection or a replacement, on ten million objects.
 - Which objects `slots_of` is asked about, and that it's never also asked with another tag.
 
-Tests also compare runs of calls with independent models, play a runtime that assigns and clears at
-random, in cycles too, and checks every count, walk a count from 1 to the top and from just below it
-down to 0, and run each example that's shown with its output.
+The tests also check much of what's proved, in other ways:
+- They compare random runs of calls with models that are written separately from the package.
+- They play a runtime that assigns and clears at random, even in cycles, and check every count after
+  each step.
+- They take a count from 1 up to the top, and from just below the top down to 0, one reference at a time.
+- They run each example on this page, and compare what it prints with the output that's shown.
+
+## Where things are
+| Files | What they have |
+|-|-|
+| refcount.stet, collections.stet, assignment.stet | The calls, each with its claims. |
+| plain.stet | The slow versions that the calls are proved to equal. |
+| vocabulary.stet | The terms that the claims on collections and replacements use. |
+| proved.stet, runtime_laws.stet | The laws about several calls together. |
+| proofs/ | The lemmas, and the proofs that Stet has saved. |
+| refcount.tests, tests/, test/ | The tests, and in test/ the scripts that run whole programs. |
+
+To check a change, run `stet prove --thorough` and then `stet test --thorough --scripts`.

@@ -1,19 +1,25 @@
 #!/bin/sh
-# Runs each of the README's examples that's shown with its output, and compares what it prints.
+# Runs each of the README's examples, and compares what it prints with the output below it.
 set -eu
 
 mkdir -p tmp
 folder=$(mktemp -d tmp/readme.XXXXXX)
 trap 'rm -r "$folder"' EXIT
 
+# Prints the nth block of this language.
 block() {
-  sed -n "/^## $1\$/,/^## /p" README.md | sed -n "/^\`\`\`$2\$/,/^\`\`\`\$/p" | sed '1d;$d'
+  awk -v fence="\`\`\`$1" -v n="$2" '
+    $0 == "```" { inside = 0 }
+    inside { print }
+    $0 == fence && ++seen == n { inside = 1 }
+  ' README.md
 }
 
-for section in Collections Assignment 'Slots by tag' 'Breaking a cycle'; do
+examples=$(grep -c '^```stet$' README.md)
+for n in $(seq "$examples"); do
   # Inside its own project, the package is imported without a scope.
-  block "$section" stet | sed 's|^import runtime/refcount|import refcount|' > "$folder/main.stet"
-  block "$section" text > "$folder/expected"
+  block stet "$n" | sed 's|^import runtime/refcount|import refcount|' > "$folder/main.stet"
+  block text "$n" > "$folder/expected"
   stet run "$folder/main.stet" > "$folder/actual"
   diff "$folder/expected" "$folder/actual"
 done
