@@ -86,7 +86,6 @@ proof fn covers_a_slot(
 
   if is_mortal_at(1, object, table) {
     list_is_short_of(object, room[..listed], table, before, spared)
-    prove room[..listed][..turn] == room[..turn]
     joins_in_turn(object, turn, room[..listed], slots, before, slots_of)
   } else if not (0 <= object < table.size) or is_mortal_at(0, object, table) {
     overdraws(turn, listed, slots, room, before, slots_of)
