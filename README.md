@@ -321,6 +321,8 @@ The tests also check much of what's proved, in other ways:
 | vocabulary.stet | The terms that the claims on collections and replacements use. |
 | proved.stet, runtime_laws.stet | The laws about several calls together. |
 | proofs/ | The lemmas, and the proofs that Stet has saved. |
-| refcount.tests, tests/, test/ | The tests, and in test/ the scripts that run whole programs. |
+| refcount.tests, tests/ | The tests. |
+| test/, slow/ | The scripts, which run whole programs. |
 
-To check a change, run `stet prove --thorough` and then `stet test --thorough --scripts`.
+To check a change, run `stet prove --thorough` and then `stet test --thorough --scripts`. If you changed a
+claim or a proof, run slow/caller.sh too, which proves a program that uses the package.

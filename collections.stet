@@ -46,12 +46,7 @@ pub fn retain_collection(edit table: [Header], slots: [Slot]) fails Refusal {
   claim fails == not are_in_table(slots, table.size)
   claim keeps_tags_and_immortals(table, before)
   claim if fails { table == before }
-  claim if succeeds {
-    every object in 0..table.size {
-      has_changed_by(table[object], before[object], uses_of(object, slots))
-    }
-  }
-
+  claim if succeeds { has_retained(table, before, slots) }
   claim never allocates
   claim never frees
 
@@ -68,7 +63,9 @@ pub fn retain_collection(edit table: [Header], slots: [Slot]) fails Refusal {
     }
   }
 
-  retain_slots(edit table, slots)
+  retain_slots(edit table, slots) catch _ {
+    prove false
+  }
 }
 
 // Removes a reference from the object in each slot, and then from what's held by each object that
@@ -163,9 +160,15 @@ inline fn release_sparing(
       prove uses_of(object, done) < uses_of(object, visited + held)
       proof covers_a_slot(object, turn, listed, done, table, before, slots, room, spared, slots_of)
       release_slot(edit table, object, spared, edit room, edit listed) catch obstacle {
-        retain_slots(edit table, held[..position])
-        if turn > 0 {
-          undo_turns(edit table, slots, room[..turn - 1], slots_of, proof_only(before))
+        // This undoes the turn so far, and then the earlier turns. It's proved not to fail.
+        {
+          retain_slots(edit table, held[..position])
+          if turn > 0 {
+            proof same_tags_give_the_same_slots(room[..turn - 1], table, before, slots_of)
+            undo_turns(edit table, slots, room[..turn - 1], slots_of)
+          }
+        } catch _ {
+          prove false
         }
 
         fail Refusal { problem: obstacle.problem(object, table), position, holder }
@@ -183,27 +186,24 @@ inline fn release_sparing(
 // never saturates a count, so a retain undoes it exactly.
 //
 // It's inline so that its caller's invariants save its bounds checks too.
-inline fn undo_turns(
-  edit table: [Header],
-  slots: [Slot],
-  holders: [Int],
-  slots_of: SlotsOf,
-  before: ProofOnly<List<Header>>,
-) {
-  proved require before.size == table.size, every holder in holders { 0 <= holder < table.size }
-  proved require has_released(table, before, slots + slots_held_by(holders, before, slots_of))
-  claim table == before
+inline fn undo_turns(edit table: [Header], slots: [Slot], holders: [Int], slots_of: SlotsOf)
+    fails Obstacle {
+  spec before = old table
+  spec released = slots + slots_held_by(holders, before, slots_of)
 
-  // Any order would restore the counts. In reverse, each pass leaves the table as it was before one
-  // of the turns, so the proof can describe it just as it does on the way forward.
+  proved require every holder in holders { 0 <= holder < table.size }
+  claim if are_in_table(released, table.size) { succeeds }
+  claim if succeeds { has_retained(table, before, released) }
+
+  // Any order would restore the counts. Reverse suits the proof, since what's left to give back is
+  // then always what the first few turns released.
   for at, holder in reverse holders {
-    invariant has_released(table, before, slots + slots_held_by(holders[..at], before, slots_of))
+    invariant is_undone_from(at, holders, table, before, slots_of)
 
     held = slots_of(holder, table[holder].tag())
     prove table[holder].tag() == before[holder].tag()
     prove slots_held_by(holders[..at + 1], before, slots_of)
       == slots_held_by(holders[..at], before, slots_of) + held
-    prove has_released(table, before, slots + slots_held_by(holders[..at], before, slots_of) + held)
     retain_slots(edit table, held)
   }
 
@@ -256,15 +256,16 @@ fn Obstacle.problem(self, object: Int, table: [Header]) -> Problem {
   }
 }
 
-fn retain_slots(edit table: [Header], slots: [Slot]) {
-  spec before = old table
-
-  proved require are_in_table(slots, table.size)
-  claim every object in 0..table.size {
-    has_changed_by(table[object], before[object], uses_of(object, slots))
-  }
+// Every caller proves that this doesn't fail. That can't be a `proved require`, since `undo_turns`
+// would then need one that calls `slots_of`. This package's proofs would pass, but not those of a
+// program that uses it (slow/caller.sh). It's inline to keep a small refusal quick.
+inline fn retain_slots(edit table: [Header], slots: [Slot]) fails Obstacle {
+  claim fails == not are_in_table(slots, table.size)
+  claim if succeeds { has_retained(table, old table, slots) }
 
   for slot in slots {
-    if slot is some(object) { table[object].retain() }
+    object = slot else continue
+    edit header = table.get(object) else fail :not_in_table
+    header.retain()
   }
 }

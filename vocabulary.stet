@@ -41,6 +41,13 @@ spec fn has_changed_by(header: Header, before: Header, change: Int) -> Bool {
     and header.is_saturated() == (header.count() == max_count)
 }
 
+// Whether the table is the one from before, with another reference for each of the slots.
+spec fn has_retained(table: [Header], before: [Header], slots: [Slot]) -> Bool {
+  table.size == before.size and every object in 0..table.size {
+    has_changed_by(table[object], before[object], uses_of(object, slots))
+  }
+}
+
 // Whether the table is the one from before, less a reference for each of the slots.
 spec fn has_released(table: [Header], before: [Header], slots: [Slot]) -> Bool {
   table.size == before.size and are_in_table(slots, table.size) and every object in 0..table.size {

@@ -1,4 +1,4 @@
-// The lemmas behind `release_sparing`, and the terms that only its proof uses.
+// The lemmas behind `release_sparing` and its undo, and the terms that only their proofs use.
 
 part of refcount
 
@@ -53,6 +53,27 @@ spec fn is_finished(
 
 spec fn is_mortal_at(count: Int, object: Int, table: [Header]) -> Bool {
   0 <= object < table.size and not table[object].is_saturated() and table[object].count() == count
+}
+
+// Whether the table has gained a reference for each slot of the holders from `at` on. If all of the
+// holders' slots are in the table, so are those that are left.
+spec fn is_undone_from(
+  at: Int,
+  holders: [Int],
+  table: [Header],
+  before: [Header],
+  slots_of: SlotsOf,
+) -> Bool {
+  require 0 <= at <= holders.size
+
+  all = slots_held_by(holders, before, slots_of)
+  left = slots_held_by(holders[..at], before, slots_of)
+  table.size == before.size
+    and (not are_in_table(all, table.size) or are_in_table(left, table.size))
+    and every object in 0..table.size {
+      gained = uses_of(object, all) - uses_of(object, left)
+      gained >= 0 and has_changed_by(table[object], before[object], gained)
+    }
 }
 
 // The next slot of this turn has the object. If that has no reference to give, the call asked too
@@ -145,4 +166,19 @@ proof fn list_is_short_of(
   claim list.size < table.size
 
   pigeonhole_in_range(list + [object], each => each, 0, table.size)
+}
+
+// A release changes no tag, so its undo is lent the same slots.
+proof fn same_tags_give_the_same_slots(
+  objects: [Int],
+  table: [Header],
+  before: [Header],
+  slots_of: SlotsOf,
+) {
+  require keeps_tags_and_immortals(table, before)
+  claim slots_held_by(objects, table, slots_of) == slots_held_by(objects, before, slots_of)
+
+  if objects.size > 0 {
+    same_tags_give_the_same_slots(objects[..objects.size - 1], table, before, slots_of)
+  }
 }
